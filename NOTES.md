@@ -1,0 +1,14 @@
+# Notes
+
+## Open questions
+- **What is the base of the largest unit?** The spec gives it none, so it has no limit, and no result overflows.
+- **Can an amount be negative?** The spec says only that a place is below its base. Here it is also at least zero, so taking away too much is refused. A credit has to be kept in a column of its own.
+- **When are two ladders the same?** Here, when they have the same name, symbols and bases. So pounds Scots and pounds sterling differ, though both go by 20 and 12.
+
+## Rules that must always hold
+1. Every place in a result is below its own base.
+2. Converting an amount to the smallest unit and back changes nothing.
+3. A total, a difference or a product is exact, however large it is.
+4. Dividing, pricing and converting never lose a farthing: what doesn't come out even is returned as the remainder.
+5. Amounts from different ladders are never added without a declared conversion.
+6. The carries that are shown are those of a correct sum done by hand, and a wrong written total is never passed.

@@ -1,0 +1,3 @@
+# mixedunits
+
+Arithmetic in units that don't go by tens, such as pounds, shillings and pence.

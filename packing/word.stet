@@ -1,0 +1,115 @@
+// Packs places with different bases into one 64-bit word, and adds or subtracts them all at once.
+//
+// Each place has a field of bits, with the smallest unit lowest. A field's bias is 2^width - base,
+// so once the bias is added, the field overflows into the next one exactly when the place reaches
+// its base. A field that didn't overflow then has its bias taken out again.
+//
+//               pounds | shillings | pence
+//   bias             0 |  32 - 20  | 32 - 12
+//
+// The fields of a word all have the same width. That wastes a few bits, but it lets a single shift
+// turn the carries into a mask of whole fields.
+
+// The places leave a word's highest bit free, so the product of their bases fits in a u64.
+pub const max_place_bits = 63
+
+pub type Base = Int where it >= 2
+pub type Width = Int where 1 <= it <= max_place_bits
+
+// All that addition and subtraction need to know about a word.
+pub data Masks {
+  width: Width,
+  bias: u64,
+
+  // The highest bit of each field.
+  field_tops: u64,
+
+  // The bits that can be set in a finished word.
+  used: u64,
+}
+
+// A word with no fields, which holds an ordinary binary digit of the largest unit.
+pub const binary = Masks { width: 1, bias: 0, field_tops: 0, used: u64.max_value() }
+
+// Returns x + y + carry, and the carry into the next word. A carry is 0 or 1.
+pub inline fn Masks.add(self, x: u64, y: u64, carry: u64) -> (u64, u64) {
+  biased = x +% @bias
+  sum = biased +% y +% carry
+  carries = (biased & y) | ((biased | y) & ~sum)
+  (@remove_bias(sum, ~carries), carries >> 63)
+}
+
+// Returns x - y - borrow, and the borrow from the next word. A field that borrows gains 2^width
+// where it should gain its base, so it too is over by its bias.
+pub inline fn Masks.subtract(self, x: u64, y: u64, borrow: u64) -> (u64, u64) {
+  difference = x -% y -% borrow
+  borrows = (~x & y) | ((~x | y) & difference)
+  (@remove_bias(difference, borrows), borrows >> 63)
+}
+
+// Takes the bias out of each field whose highest bit is set in `marks`.
+inline fn Masks.remove_bias(self, word: u64, marks: u64) -> u64 {
+  tops = marks & @field_tops
+  fields = (tops <<% 1) -% (tops >> (@width - 1))
+  (word -% (@bias & fields)) & @used
+}
+
+// What the bits above a word's fields are for.
+pub type Spare = padding | largest_unit
+
+pub type Layout {
+  // The smallest unit's base is first.
+  pub readonly bases: List<Base>,
+  pub readonly masks: Masks,
+  pub readonly place_bits: Int where 0 <= it <= max_place_bits,
+}
+
+fn width_for(base: Base) -> Width { u64(base - 1).bit_width() }
+
+fn Layout.new(bases: [Base], spare: Spare) -> Layout {
+  width = width_for(bases.max() else 2)
+  place_bits = width * bases.size
+  var bias: u64 = 0, field_tops: u64 = 0, used = u64.max_value()
+  for index, base in bases {
+    bias |= ((u64(1) << width) - u64(base)) << (index * width)
+    field_tops |= u64(1) << (index * width + width - 1)
+  }
+
+  // Padding is biased with ones, so that a carry runs through it and out of the word.
+  if spare is :padding {
+    used = (u64(1) << place_bits) - 1
+    bias |= ~used
+  }
+
+  Layout { bases: copy bases, masks: Masks { width, bias, field_tops, used }, place_bits }
+}
+
+// Shares places out among as few words as it can, given their bases from the smallest unit up. The
+// largest unit has no base, and starts in the spare bits of the last word.
+pub fn lay_out(bases: [Base]) -> List<Layout> {
+  var layouts = List<Layout>(), start = 0, width = 1
+  for index, base in bases {
+    width = max(width, width_for(base))
+    if width * (index + 1 - start) > max_place_bits {
+      layouts.push(Layout(bases[start..index], :padding))
+      (start, width) = (index, width_for(base))
+    }
+  }
+
+  layouts.push(Layout(bases[start..], :largest_unit))
+  layouts
+}
+
+// Returns one of a word's places, counting from the smallest.
+pub fn Layout.place(self, word: u64, index: Int) -> Int {
+  require 0 <= index < @bases.size
+
+  Int((word >> (index * @masks.width)) & ((u64(1) << @masks.width) - 1))
+}
+
+// Returns the word that has this value in one place, and zero in the others.
+pub fn Layout.at_place(self, value: Int, index: Int) -> u64 {
+  require 0 <= index < @bases.size, 0 <= value < @bases[index]
+
+  u64(value) << (index * @masks.width)
+}

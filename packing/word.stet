@@ -64,6 +64,8 @@ pub type Layout {
   pub readonly place_bits: Int where 0 <= it <= max_place_bits,
 }
 
+pub Layout is Equal
+
 fn width_for(base: Base) -> Width { u64(base - 1).bit_width() }
 
 fn Layout.new(bases: [Base], spare: Spare) -> Layout {

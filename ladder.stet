@@ -1,0 +1,75 @@
+part of mixedunits
+
+// A series of units, each of which is a whole number of the next. It's cheap to copy. Two ladders
+// are the same if their names, symbols and bases all are.
+pub type Ladder { definition: Frozen<Definition> }
+
+Ladder is Equal
+
+type Definition {
+  name: Text,
+
+  // These two start from the largest unit, which has a symbol but no base.
+  symbols: List<Text>,
+  bases: List<Base>,
+
+  // The three fields above as one string, which is several times quicker to compare.
+  identity: Text,
+
+  // The lowest word's is first.
+  layouts: List<Layout>,
+}
+
+Definition is Equal
+
+// Why a ladder can't be defined.
+pub type LadderError = blank_symbol | repeated_symbol(Text) | base_below_two(Text)
+
+LadderError is Shown {
+  fn text(self) -> Text {
+    match self {
+      :blank_symbol => "a unit's symbol is blank"
+      :repeated_symbol(symbol) => "two units have the symbol {symbol}"
+      :base_below_two(symbol) => "the base of {symbol} must be at least 2"
+    }
+  }
+}
+
+// Defines a ladder from its largest unit down. Each smaller unit has a symbol and a base, which is
+// how many of it make one of the unit before, as in Ladder("sterling", "£", [("s", 20), ("d",
+// 12)]).
+pub fn Ladder.new(name: Str, largest: Str, smaller: [(Str, Int)]) -> Ladder fails LadderError {
+  var symbols: List<Text> = [largest], bases = List<Base>()
+  var identity = "{name.size}:{name}{largest.size}:{largest}"
+  for (symbol, base) in smaller {
+    symbols.push(symbol)
+    bases.push(Base.of(base) else fail :base_below_two(symbol))
+    identity.add("{symbol.size}:{symbol}{base},")
+  }
+
+  check_symbols(symbols)
+  layouts = word.lay_out(bases.reversed())
+  Ladder { definition: Frozen.of(Definition { name, symbols, bases, identity, layouts }) }
+}
+
+fn check_symbols(symbols: [Text]) fails LadderError {
+  var seen = Set<Text>()
+  for symbol in symbols {
+    if symbol.is_blank() { fail :blank_symbol }
+    if seen.has(symbol) { fail :repeated_symbol(symbol) }
+    seen.add(symbol)
+  }
+}
+
+pub fn Ladder.name(self) -> Str { @definition.name }
+
+// Returns each unit's symbol, from the largest down.
+pub fn Ladder.symbols(self) -> [Text] { @definition.symbols }
+
+// Returns the base of each unit but the largest, in the same order.
+pub fn Ladder.bases(self) -> List<Int> { @definition.bases.map(base => Int(base)) }
+
+// Gives the same answer as ==, faster.
+pub fn Ladder.is_same_as(self, other: Ladder) -> Bool {
+  @definition.identity == other.definition.identity
+}

@@ -5,6 +5,23 @@
 
 pub module
 
-part ladder
+part ladder, amount
 
+import big { Nat }
 import ./packing/word { Base, Layout }
+
+// Why a call on amounts was refused.
+pub type Refusal =
+  | wrong_place_count(expected: Int, given: Int)
+  | place_out_of_range(symbol: Text, value: Int)
+  | too_large_for_int
+
+Refusal is Shown {
+  fn text(self) -> Text {
+    match self {
+      :wrong_place_count(expected, given) => "the ladder has {expected} places, not {given}"
+      :place_out_of_range(symbol, value) => "{value} is out of range in the place for {symbol}"
+      :too_large_for_int => "the largest place doesn't fit in an Int"
+    }
+  }
+}

@@ -1,0 +1,111 @@
+part of mixedunits
+
+// A quantity on a ladder, which is never negative and has no upper limit.
+//
+// It's a series of words. The ladder's layouts describe the first of them, and the largest unit is
+// a binary number in all the bits that follow. Most amounts have only the low word, and so allocate
+// nothing. No amount ends with a high word of zero, so equal amounts have equal words.
+pub type Amount { pub readonly ladder: Ladder, low: u64, high: List<u64> }
+  where high.is_empty() or high[high.size - 1] != 0
+
+Amount is Equal
+
+pub fn Ladder.zero(self) -> Amount { Amount { ladder: self, low: 0, high: [] } }
+
+// Makes an amount from one number for each unit, from the largest down. A place that has reached
+// its base is refused, since it's likely to have been miscopied.
+pub fn Ladder.amount(self, places: [Int]) -> Amount fails Refusal {
+  Definition { symbols, bases, layouts, .. } = @definition
+  if places.size != symbols.size { fail :wrong_place_count(symbols.size, places.size) }
+  for index, value in places {
+    if value < 0 or (index > 0 and value >= bases[index - 1]) {
+      fail :place_out_of_range(symbols[index], value)
+    }
+  }
+
+  var amount = @zero(), unit = places.size - 1
+  for position, layout in layouts {
+    for index in 0..layout.bases.size {
+      amount.set_bits(position, layout.at_place(places[unit], index))
+      unit -= 1
+    }
+  }
+
+  amount.set_largest([u64(places[0])])
+  amount
+}
+
+// Returns one number for each unit, from the largest down. If the first could be too large for an
+// Int, use largest_place and smaller_places.
+pub fn Amount.places(self) -> List<Int> fails Refusal {
+  largest = @largest_place().to_integer().to_int() else fail :too_large_for_int
+  [largest] + @smaller_places()
+}
+
+// Returns how many of the largest unit there are.
+pub fn Amount.largest_place(self) -> Nat {
+  layouts = @ladder.definition.layouts
+  first = layouts.size - 1
+  words = List.filled_by(max(@word_count() - first, 0), index => @word_at(first + index))
+  Nat.from_limbs(words).shr(layouts[first].place_bits)
+}
+
+// Returns every place but the largest, from the largest down.
+pub fn Amount.smaller_places(self) -> List<Int> {
+  var places = List<Int>()
+  for position, layout in reverse @ladder.definition.layouts {
+    for index in reverse 0..layout.bases.size {
+      places.push(layout.place(@word_at(position), index))
+    }
+  }
+
+  places
+}
+
+pub fn Amount.is_zero(self) -> Bool { @low == 0 and @high.is_empty() }
+
+// Prints as "£3 4s 6d" or "2cwt 0qr 14lb".
+Amount is Shown {
+  fn text(self) -> Text {
+    symbols = @ladder.symbols()
+    var text = with_symbol("{@largest_place()}", symbols[0])
+    for index, value in @smaller_places() {
+      text.add(" {with_symbol("{value}", symbols[index + 1])}")
+    }
+
+    text
+  }
+}
+
+const leading_symbols: List<Text> = ["£", "₤", "$", "€", "¥", "₹", "ƒ"]
+
+fn with_symbol(number: Str, symbol: Str) -> Text {
+  if leading_symbols.has(symbol) { "{symbol}{number}" } else { "{number}{symbol}" }
+}
+
+fn Amount.word_count(self) -> Int { 1 + @high.size }
+
+// The words past the end are all zero.
+fn Amount.word_at(self, position: Size) -> u64 {
+  if position == 0 { @low } else { @high.get(position - 1) else 0 }
+}
+
+fn Amount.set_bits(edit self, position: Size, bits: u64) {
+  if position == 0 {
+    @low |= bits
+  } else if position <= @high.size {
+    @high[position - 1] |= bits
+  } else if bits != 0 {
+    @high.extend(List.filled(position - @word_count(), u64(0)) + [bits])
+  }
+}
+
+// Fills in the largest place, which has to be zero, from its digits in base 2^64.
+fn Amount.set_largest(edit self, limbs: [u64]) {
+  first = @ladder.definition.layouts.size - 1
+  shift = @ladder.definition.layouts[first].place_bits
+  for index, limb in limbs {
+    @set_bits(first + index, limb <<% shift)
+    if shift > 0 { @set_bits(first + index + 1, limb >> (64 - shift)) }
+  }
+}

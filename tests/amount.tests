@@ -1,0 +1,32 @@
+import mixedunits { Ladder }
+import random
+import ./samples { any_ladder, any_places, lsd, scots, sterling, weight }
+
+test "an amount prints every place, with a currency sign in front" {
+  expect "{lsd(3, 4, 6)}" == "£3 4s 6d"
+  expect "{weight().amount([2, 0, 14])}" == "2cwt 0qr 14lb"
+  expect "{Ladder("books", " vols", []).amount([7])}" == "7 vols"
+}
+
+test "places that don't fit the ladder are refused" {
+  expect lsd(0, 20, 0) fails :place_out_of_range("s", 20)
+  expect lsd(0, 19, 12) fails :place_out_of_range("d", 12)
+  expect lsd(0, 0, -1) fails :place_out_of_range("d", -1)
+  expect lsd(-1, 0, 0) fails :place_out_of_range("£", -1)
+  expect sterling().amount([4, 6]) fails :wrong_place_count(3, 2)
+  expect sterling().amount([]) fails :wrong_place_count(3, 0)
+}
+
+test "equal figures on different ladders are different amounts" {
+  expect lsd(1, 2, 3) == lsd(1, 2, 3) and lsd(1, 2, 3) != scots().amount([1, 2, 3])
+}
+
+test "the places that go in come out" {
+  var rng = random.new(each(0..500))
+  ladder = any_ladder(edit rng)
+  places = any_places(edit rng, ladder)
+  amount = ladder.amount(places)
+  expect amount.places() == places
+  expect amount.is_zero() == places.all(value => value == 0)
+  expect amount.is_zero() == (amount == ladder.zero())
+}

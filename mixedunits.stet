@@ -5,7 +5,7 @@
 
 pub module
 
-part ladder, amount
+part ladder, amount, smallest
 
 import big { Nat }
 import ./packing/word { Base, Layout }
@@ -14,6 +14,8 @@ import ./packing/word { Base, Layout }
 pub type Refusal =
   | wrong_place_count(expected: Int, given: Int)
   | place_out_of_range(symbol: Text, value: Int)
+  | unknown_symbol(Text)
+  | negative
   | too_large_for_int
 
 Refusal is Shown {
@@ -21,6 +23,8 @@ Refusal is Shown {
     match self {
       :wrong_place_count(expected, given) => "the ladder has {expected} places, not {given}"
       :place_out_of_range(symbol, value) => "{value} is out of range in the place for {symbol}"
+      :unknown_symbol(symbol) => "the ladder has no unit {symbol}"
+      :negative => "an amount can't be less than nothing"
       :too_large_for_int => "the largest place doesn't fit in an Int"
     }
   }

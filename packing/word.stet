@@ -62,6 +62,9 @@ pub type Layout {
   pub readonly bases: List<Base>,
   pub readonly masks: Masks,
   pub readonly place_bits: Int where 0 <= it <= max_place_bits,
+
+  // The product of the bases.
+  pub readonly radix: u64 where it > 0,
 }
 
 pub Layout is Equal
@@ -71,8 +74,9 @@ fn width_for(base: Base) -> Width { u64(base - 1).bit_width() }
 fn Layout.new(bases: [Base], spare: Spare) -> Layout {
   width = width_for(bases.max() else 2)
   place_bits = width * bases.size
-  var bias: u64 = 0, field_tops: u64 = 0, used = u64.max_value()
+  var bias: u64 = 0, field_tops: u64 = 0, used = u64.max_value(), radix: u64 = 1
   for index, base in bases {
+    radix *= u64(base)
     bias |= ((u64(1) << width) - u64(base)) << (index * width)
     field_tops |= u64(1) << (index * width + width - 1)
   }
@@ -83,7 +87,7 @@ fn Layout.new(bases: [Base], spare: Spare) -> Layout {
     bias |= ~used
   }
 
-  Layout { bases: copy bases, masks: Masks { width, bias, field_tops, used }, place_bits }
+  Layout { bases: copy bases, masks: Masks { width, bias, field_tops, used }, place_bits, radix }
 }
 
 // Shares places out among as few words as it can, given their bases from the smallest unit up. The
@@ -114,4 +118,26 @@ pub fn Layout.at_place(self, value: Int, index: Int) -> u64 {
   require 0 <= index < @bases.size, 0 <= value < @bases[index]
 
   u64(value) << (index * @masks.width)
+}
+
+// Returns a word without its spare bits.
+pub fn Layout.fields(self, word: u64) -> u64 { word & ((u64(1) << @place_bits) - 1) }
+
+// Returns what a word is worth in its lowest unit, spare bits included. That's never more than the
+// word itself, since no base is above 2^width.
+pub fn Layout.worth(self, word: u64) -> u64 {
+  var count = word >> @place_bits
+  for index, base in reverse @bases { count = count * u64(base) + u64(@place(word, index)) }
+  count
+}
+
+// Carries a count of the lowest unit through the fields. Returns them, and what's carried out.
+pub fn Layout.spread(self, count: u64) -> (u64, u64) {
+  var word: u64 = 0, rest = count
+  for index, base in @bases {
+    word |= (rest % u64(base)) <<% (index * @masks.width)
+    rest /= u64(base)
+  }
+
+  (word, rest)
 }

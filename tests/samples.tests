@@ -1,4 +1,5 @@
 // Ladders and amounts that the tests share.
+import big { Nat }
 import mixedunits { Amount, Ladder }
 import random { Rng }
 
@@ -32,4 +33,17 @@ pub fn any_places(edit rng: Rng, ladder: Ladder) -> List<Int> {
   for base in ladder.bases() { places.push(any_up_to(edit rng, base - 1)) }
   if rng.chance(0.5) { places[..rng.below(places.size + 1)].fill(0) }
   places
+}
+
+// Returns a number of up to 320 bits, which is often at or just below a power of two.
+pub fn any_count(edit rng: Rng) -> Nat {
+  bits = rng.below([20, 70, 321][rng.below(3)])
+  one = Nat.from_u64(1)
+  all_ones = one.shl(bits).checked_sub(one) else panic("a power of two is at least 1")
+  [one.shl(bits), all_ones, Nat.from_bytes(rng.bytes(40)).low_bits(bits)][rng.below(3)]
+}
+
+pub fn any_amount(edit rng: Rng, ladder: Ladder) -> Amount {
+  if rng.chance(0.5) { return ladder.from_smallest(any_count(edit rng)) }
+  ladder.amount(any_places(edit rng, ladder))
 }

@@ -1,0 +1,41 @@
+part of mixedunits
+
+// Returns the amount as a count of its ladder's smallest unit.
+pub fn Amount.to_smallest(self) -> Nat {
+  if @short_count() is some(count) { return Nat.from_u64(count) }
+
+  var count = @largest_place()
+  for position, layout in reverse @ladder.definition.layouts {
+    worth = layout.worth(layout.fields(@word_at(position)))
+    count = count.mul(Nat.from_u64(layout.radix)).add(Nat.from_u64(worth))
+  }
+
+  count
+}
+
+// Returns the amount that's worth this many of the smallest unit.
+pub fn Ladder.from_smallest(self, count: Nat) -> Amount {
+  var amount = @zero(), rest = copy count
+  for position, layout in @definition.layouts {
+    division = rest.div_rem(Nat.from_u64(layout.radix)) else panic("a radix isn't zero")
+    worth = division.remainder.to_u64() else panic("a remainder is below the radix")
+    amount.set_bits(position, layout.spread(worth).0)
+    rest = division.quotient
+  }
+
+  amount.set_largest(rest.limbs)
+  amount
+}
+
+// Returns any number of one unit, carried into the larger ones, so 25 shillings is £1 5s 0d.
+pub fn Ladder.of(self, count: Int, symbol: Str) -> Amount fails Refusal {
+  unit = @symbols().find_where(each => each == symbol) else fail :unknown_symbol(symbol)
+  var smallest = Nat.from_u64(u64.of(count) else fail :negative)
+  for base in @definition.bases[unit..] { smallest = smallest.mul(Nat.from_u64(u64(base))) }
+  @from_smallest(smallest)
+}
+
+// Like to_smallest, for an amount of one word. It allocates nothing.
+fn Amount.short_count(self) -> u64? {
+  if @high.is_empty() { @ladder.definition.layouts[0].worth(@low) } else { none }
+}

@@ -73,3 +73,13 @@ pub fn Ladder.bases(self) -> List<Int> { @definition.bases.map(base => Int(base)
 pub fn Ladder.is_same_as(self, other: Ladder) -> Bool {
   @definition.identity == other.definition.identity
 }
+
+// Every call that combines amounts starts here.
+fn Ladder.check_same(self, other: Ladder) fails Refusal {
+  if not @is_same_as(other) { fail :different_ladders(@name(), other.name()) }
+}
+
+// Returns the masks for one of an amount's words.
+fn Ladder.masks_at(self, position: Size) -> Masks {
+  @definition.layouts.get(position)?.masks else word.binary
+}

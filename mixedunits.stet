@@ -5,10 +5,10 @@
 
 pub module
 
-part ladder, amount, smallest
+part ladder, amount, smallest, adding
 
 import big { Nat }
-import ./packing/word { Base, Layout }
+import ./packing/word { Base, Layout, Masks }
 
 // Why a call on amounts was refused.
 pub type Refusal =
@@ -16,6 +16,7 @@ pub type Refusal =
   | place_out_of_range(symbol: Text, value: Int)
   | unknown_symbol(Text)
   | negative
+  | different_ladders(expected: Text, given: Text)
   | too_large_for_int
 
 Refusal is Shown {
@@ -25,6 +26,8 @@ Refusal is Shown {
       :place_out_of_range(symbol, value) => "{value} is out of range in the place for {symbol}"
       :unknown_symbol(symbol) => "the ladder has no unit {symbol}"
       :negative => "an amount can't be less than nothing"
+      :different_ladders(expected, given) =>
+        "an amount in {given} is on another ladder than {expected}"
       :too_large_for_int => "the largest place doesn't fit in an Int"
     }
   }

@@ -1,0 +1,68 @@
+part of mixedunits
+
+// Returns the sum of two amounts on the same ladder.
+pub fn Amount.plus(self, other: Amount) -> Amount fails Refusal {
+  claim succeeds == @ladder.is_same_as(other.ladder)
+
+  var sum = self
+  sum.add(other)
+  sum
+}
+
+// Adds in place, which is quicker for a running total.
+pub fn Amount.add(edit self, other: Amount) fails Refusal {
+  claim succeeds == (old @ladder).is_same_as(other.ladder)
+  claim if fails { identical(self, old self) }
+
+  @ladder.check_same(other.ladder)
+  (low, carry) = @ladder.masks_at(0).add(@low, other.low, 0)
+  @low = low
+  if carry != 0 or not other.high.is_empty() { @add_high(other.high, carry) }
+}
+
+fn Amount.add_high(edit self, others: [u64], carry_in: u64) {
+  var high = replace(edit @high, []), carry = carry_in
+  high.grow_to(max(high.size, others.size) + 1, 0)
+  for index, edit sum in high {
+    (sum, carry) = @ladder.masks_at(index + 1).add(sum, others.get(index) else 0, carry)
+  }
+
+  @high = without_leading_zeros(high)
+}
+
+// Returns the difference of two amounts on the same ladder. It's refused if `other` is larger.
+pub fn Amount.minus(self, other: Amount) -> Amount fails Refusal {
+  claim if succeeds { @ladder.is_same_as(other.ladder) }
+
+  if @compare(other) < 0 { fail :negative }
+  var (low, borrow) = @ladder.masks_at(0).subtract(@low, other.low, 0)
+  var high = copy @high
+  for index, edit difference in high {
+    masks = @ladder.masks_at(index + 1)
+    (difference, borrow) = masks.subtract(difference, other.word_at(index + 1), borrow)
+  }
+
+  Amount { ladder: @ladder, low, high: without_leading_zeros(high) }
+}
+
+// Returns -1, 0 or 1 as this amount is less than, equal to or more than another on the same ladder.
+pub fn Amount.compare(self, other: Amount) -> Int fails Refusal {
+  claim succeeds == @ladder.is_same_as(other.ladder)
+
+  @ladder.check_same(other.ladder)
+
+  // Larger units have higher bits, so the words are in the same order as the amounts.
+  for position in reverse 0..max(@word_count(), other.word_count()) {
+    (mine, theirs) = (@word_at(position), other.word_at(position))
+    if mine != theirs {
+      return if mine < theirs { -1 } else { 1 }
+    }
+  }
+
+  0
+}
+
+fn without_leading_zeros(take words: List<u64>) -> List<u64> {
+  while words.last() is some(0) { _ = words.pop() }
+  words
+}

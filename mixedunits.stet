@@ -5,7 +5,7 @@
 
 pub module
 
-part ladder, amount, smallest, adding
+part ladder, amount, smallest, adding, scaling
 
 import big { Nat }
 import ./packing/word { Base, Layout, Masks }
@@ -17,6 +17,7 @@ pub type Refusal =
   | unknown_symbol(Text)
   | negative
   | different_ladders(expected: Text, given: Text)
+  | zero_divisor
   | too_large_for_int
 
 Refusal is Shown {
@@ -28,6 +29,7 @@ Refusal is Shown {
       :negative => "an amount can't be less than nothing"
       :different_ladders(expected, given) =>
         "an amount in {given} is on another ladder than {expected}"
+      :zero_divisor => "can't divide by zero"
       :too_large_for_int => "the largest place doesn't fit in an Int"
     }
   }

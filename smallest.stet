@@ -39,3 +39,11 @@ pub fn Ladder.of(self, count: Int, symbol: Str) -> Amount fails Refusal {
 fn Amount.short_count(self) -> u64? {
   if @high.is_empty() { @ladder.definition.layouts[0].worth(@low) } else { none }
 }
+
+// Like from_smallest, but allocates nothing if the amount fits in one word.
+fn Ladder.from_short_count(self, count: u64) -> Amount {
+  layout = @definition.layouts[0]
+  (fields, rest) = layout.spread(count)
+  if rest > layout.spare_limit() { return @from_smallest(Nat.from_u64(count)) }
+  Amount { ladder: self, low: fields | (rest <<% layout.place_bits), high: [] }
+}

@@ -123,6 +123,9 @@ pub fn Layout.at_place(self, value: Int, index: Int) -> u64 {
 // Returns a word without its spare bits.
 pub fn Layout.fields(self, word: u64) -> u64 { word & ((u64(1) << @place_bits) - 1) }
 
+// Returns the largest number that the spare bits can hold, which is 0 if they're padding.
+pub fn Layout.spare_limit(self) -> u64 { @masks.used >> @place_bits }
+
 // Returns what a word is worth in its lowest unit, spare bits included. That's never more than the
 // word itself, since no base is above 2^width.
 pub fn Layout.worth(self, word: u64) -> u64 {

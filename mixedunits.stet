@@ -5,7 +5,7 @@
 
 pub module
 
-part ladder, amount, smallest, adding, scaling
+part ladder, amount, smallest, adding, scaling, rate
 
 import big { Nat }
 import ./packing/word { Base, Layout, Masks }

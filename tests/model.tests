@@ -1,7 +1,7 @@
 // The plain version that the package is compared with. It knows nothing of words or biases, and
 // works on an amount's places as one large number.
 import big { Nat }
-import mixedunits { Amount }
+import mixedunits { Amount, Valuation }
 
 pub fn nat(n: Int) -> Nat { Nat.from_u64(u64(n)) }
 
@@ -18,4 +18,14 @@ pub fn worth(amount: Amount) -> Nat {
   // This finds stray bits, which the places wouldn't show.
   expect amount == amount.ladder.from_smallest(count)
   count
+}
+
+// Expects an amount and its remainder to come to exactly `dividend / divisor` of the smallest unit.
+pub fn expect_valuation(valuation: Valuation, dividend: Nat, divisor: Nat) {
+  (numerator, denominator) = valuation.remainder.lowest_terms()
+  expect numerator.compare(denominator) < 0 and numerator.gcd(denominator) == nat(1)
+  expect valuation.remainder.is_zero() == numerator.is_zero()
+
+  in_parts = worth(valuation.amount).mul(denominator).add(numerator)
+  expect in_parts.mul(divisor) == dividend.mul(denominator)
 }

@@ -1,0 +1,94 @@
+part of mixedunits
+
+// A price on one ladder for a quantity on another, such as £1 8s 0d a hundredweight.
+pub type Rate {
+  price_ladder: Ladder,
+  quantity_ladder: Ladder,
+
+  // These are the price and the quantity, each in its own smallest unit.
+  numerator: Nat,
+  denominator: Nat,
+} where not denominator.is_zero()
+
+// Makes the rate at which `per` costs `price`. They may be on the same ladder, as in a discount of
+// a shilling in the pound.
+pub fn Rate.new(price: Amount, per: Amount) -> Rate fails Refusal {
+  denominator = per.to_smallest()
+  if denominator.is_zero() { fail :zero_divisor }
+  Rate {
+    price_ladder: price.ladder,
+    quantity_ladder: per.ladder,
+    numerator: price.to_smallest(),
+    denominator,
+  }
+}
+
+// An amount that's rounded down, and the part of one smallest unit that's left over.
+pub data Valuation { amount: Amount, remainder: Fraction }
+
+// Returns what a quantity costs at this rate.
+pub fn Rate.price(self, quantity: Amount) -> Valuation fails Refusal {
+  claim succeeds == @quantity_ladder.is_same_as(quantity.ladder)
+
+  @quantity_ladder.check_same(quantity.ladder)
+  if @price_short(quantity) is some(valuation) { return valuation }
+
+  product = quantity.to_smallest().mul(@numerator)
+  division = product.div_rem(@denominator) else panic("a rate's denominator isn't zero")
+  Valuation {
+    amount: @price_ladder.from_smallest(division.quotient),
+    remainder: Fraction { terms: :long(division.remainder, @denominator) },
+  }
+}
+
+// Returns none unless the quantity, the rate's terms and the answer each fit in a u64.
+fn Rate.price_short(self, quantity: Amount) -> Valuation? {
+  count = try quantity.short_count()
+  numerator = try @numerator.to_u64()
+  denominator = try @denominator.to_u64()
+  high = count.mul_high(numerator)
+  if high >= denominator { return none }
+
+  (quotient, remainder) = high.div_wide(count *% numerator, denominator)
+  Valuation {
+    amount: @price_ladder.from_short_count(quotient),
+    remainder: Fraction { terms: :short(remainder, denominator) },
+  }
+}
+
+// A number that's at least 0 and less than 1.
+pub type Fraction { terms: Terms }
+
+// A numerator and a denominator. They aren't reduced until they're read, and short ones allocate
+// nothing, since most remainders are only tested for zero.
+type Terms = short(u64, u64) | long(Nat, Nat)
+
+pub fn Fraction.is_zero(self) -> Bool {
+  match @terms {
+    :short(numerator, _) => numerator == 0
+    :long(numerator, _) => numerator.is_zero()
+  }
+}
+
+// Returns the numerator and the denominator, in lowest terms.
+pub fn Fraction.lowest_terms(self) -> (Nat, Nat) {
+  (numerator, denominator) = match @terms {
+    :short(above, below) => (Nat.from_u64(above), Nat.from_u64(below))
+    :long(above, below) => (copy above, copy below)
+  }
+
+  common = numerator.gcd(denominator)
+  (without_factor(numerator, common), without_factor(denominator, common))
+}
+
+fn without_factor(number: Nat, factor: Nat) -> Nat {
+  number.div_rem(factor)?.quotient else panic("a denominator has no factor of zero")
+}
+
+// Prints as "3/4" or "0".
+Fraction is Shown {
+  fn text(self) -> Text {
+    (numerator, denominator) = @lowest_terms()
+    if numerator.is_zero() { "0" } else { "{numerator}/{denominator}" }
+  }
+}

@@ -5,7 +5,7 @@
 
 pub module
 
-part ladder, amount, smallest, adding, scaling, rate
+part ladder, amount, smallest, adding, scaling, rate, conversion
 
 import big { Nat }
 import ./packing/word { Base, Layout, Masks }
@@ -18,6 +18,7 @@ pub type Refusal =
   | negative
   | different_ladders(expected: Text, given: Text)
   | zero_divisor
+  | same_ladder
   | too_large_for_int
 
 Refusal is Shown {
@@ -30,6 +31,7 @@ Refusal is Shown {
       :different_ladders(expected, given) =>
         "an amount in {given} is on another ladder than {expected}"
       :zero_divisor => "can't divide by zero"
+      :same_ladder => "a conversion has to be between two different ladders"
       :too_large_for_int => "the largest place doesn't fit in an Int"
     }
   }

@@ -1,0 +1,26 @@
+part of mixedunits
+
+// A declaration that an amount on one ladder is worth the same as an amount on another, such as
+// that a guinea is £1 1s 0d. It works in both directions.
+pub type Conversion { forward: Rate, backward: Rate }
+
+// Declares that two amounts are worth the same. Neither can be zero.
+pub fn Conversion.new(one: Amount, other: Amount) -> Conversion fails Refusal {
+  // Otherwise a shilling could be declared to be worth two.
+  if one.ladder.is_same_as(other.ladder) { fail :same_ladder }
+  Conversion { forward: Rate(other, one), backward: Rate(one, other) }
+}
+
+// Converts an amount on either of the two ladders to the other.
+pub fn Conversion.convert(self, amount: Amount) -> Valuation fails Refusal {
+  is_backward = amount.ladder.is_same_as(@backward.quantity_ladder)
+  if is_backward { @backward.price(amount) } else { @forward.price(amount) }
+}
+
+// Returns the sum of two amounts on the conversion's two ladders, one on each. The sum is on this
+// amount's ladder, and comes with what was left over in converting `other`.
+pub fn Amount.plus_converted(self, other: Amount, conversion: Conversion) -> Valuation
+    fails Refusal {
+  Valuation { amount, remainder } = conversion.convert(other)
+  Valuation { amount: @plus(amount), remainder }
+}

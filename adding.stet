@@ -30,6 +30,15 @@ fn Amount.add_high(edit self, others: [u64], carry_in: u64) {
   @high = without_leading_zeros(high)
 }
 
+// Returns the sum of any number of amounts, which all have to be on this ladder.
+pub fn Ladder.total(self, amounts: [Amount]) -> Amount fails Refusal {
+  claim succeeds == amounts.all(amount => @is_same_as(amount.ladder))
+
+  var total = @zero()
+  for amount in amounts { total.add(amount) }
+  total
+}
+
 // Returns the difference of two amounts on the same ladder. It's refused if `other` is larger.
 pub fn Amount.minus(self, other: Amount) -> Amount fails Refusal {
   claim if succeeds { @ladder.is_same_as(other.ladder) }

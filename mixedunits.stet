@@ -5,7 +5,7 @@
 
 pub module
 
-part ladder, amount, smallest, adding, scaling, rate, conversion
+part ladder, amount, smallest, adding, scaling, rate, conversion, column
 
 import big { Nat }
 import ./packing/word { Base, Layout, Masks }

@@ -54,6 +54,38 @@ inline fn Masks.remove_bias(self, word: u64, marks: u64) -> u64 {
   (word -% (@bias & fields)) & @used
 }
 
+const lanes = 16
+
+// Returns the sum of many words, and how many times it carried into the next word. Each addition
+// has to wait for the one before, so this keeps a separate sum in each lane of a vector.
+pub simd fn Masks.total(self, words: [u64]) -> (u64, u64) {
+  var sums = [u64(0); lanes], carry_counts = [u64(0); lanes], at: Size = 0
+  while at + lanes <= words.size {
+    for lane in 0..lanes {
+      (sum, carry) = @add(sums[lane], words[at + lane], 0)
+      sums[lane] = sum
+      carry_counts[lane] = carry_counts[lane] +% carry  // It can't exceed the number of words.
+    }
+
+    at += lanes
+  }
+
+  (of_lanes, lane_carries) = @add_each(0, sums)
+  (total, last_carries) = @add_each(of_lanes, words[at..])
+  (total, carry_counts.sum() + lane_carries + last_carries)
+}
+
+fn Masks.add_each(self, start: u64, words: [u64]) -> (u64, u64) {
+  var total = start, carries: u64 = 0
+  for word in words {
+    (sum, carry) = @add(total, word, 0)
+    total = sum
+    carries += carry
+  }
+
+  (total, carries)
+}
+
 // What the bits above a word's fields are for.
 pub type Spare = padding | largest_unit
 

@@ -29,3 +29,9 @@ pub fn expect_valuation(valuation: Valuation, dividend: Nat, divisor: Nat) {
   in_parts = worth(valuation.amount).mul(denominator).add(numerator)
   expect in_parts.mul(divisor) == dividend.mul(denominator)
 }
+
+pub fn total_worth(amounts: [Amount]) -> Nat {
+  var total = Nat.zero()
+  for amount in amounts { total = total.add(worth(amount)) }
+  total
+}

@@ -5,9 +5,10 @@
 
 pub module
 
-part ladder, amount, smallest, adding, scaling, rate, conversion, column
+part ladder, amount, smallest, adding, scaling, rate, conversion, column, working
 
 import big { Nat }
+import unicode
 import ./packing/word { Base, Layout, Masks }
 
 // Why a call on amounts was refused.

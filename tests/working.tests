@@ -1,0 +1,83 @@
+import mixedunits { Amount, Ladder, Step, Working }
+import random
+import ./model { nat, total_worth, worth }
+import ./samples { any_amount, any_ladder, lsd, scots, sterling }
+
+fn invoice() -> Working {
+  sterling().working([lsd(3, 14, 6), lsd(0, 19, 11), lsd(12, 10, 9)])
+}
+
+test "the pence are worked first, and then the shillings" {
+  expect invoice().steps == [
+    Step { symbol: "d", carried_in: 0, sum: 26, written: 2, carried_out: 2 },
+    Step { symbol: "s", carried_in: 2, sum: 45, written: 5, carried_out: 2 },
+  ]
+
+  expect invoice().total == lsd(17, 5, 2)
+}
+
+test "the working prints as a table" {
+  expect "{invoice()}".lines() == [
+    "           £   s   d",
+    "           3  14   6",
+    "           0  19  11",
+    "          12  10   9",
+    "carried    2   2",
+    "comes to  17  45  26",
+    "total     17   5   2",
+  ]
+}
+
+test "a sum of no rows, on a ladder of one unit" {
+  working = Ladder("books", "vols", []).working([])
+  expect "{working}".lines() == ["          vols", "carried", "comes to     0", "total        0"]
+}
+
+test "a wrong total is told by how much, and where it first goes wrong" {
+  expect invoice().check(lsd(17, 5, 2)) == :correct
+  expect invoice().check(lsd(17, 3, 2)) == :under(lsd(0, 2, 0), "s")
+  expect invoice().check(lsd(18, 5, 2)) == :over(lsd(1, 0, 0), "£")
+
+  // This clerk carried by tens.
+  expect "{invoice().check(lsd(19, 5, 6))}" == "£2 0s 4d too much, and first wrong under d"
+}
+
+test "a row or a total from another ladder is refused" {
+  expect sterling().working([lsd(1, 0, 0), scots().zero()]) fails :different_ladders(_, _)
+  expect invoice().check(scots().amount([17, 5, 2])) fails :different_ladders(_, _)
+}
+
+test "each step adds its own figures, and the steps write the total" {
+  var rng = random.new(each(0..200))
+  ladder = any_ladder(edit rng)
+  rows = List<Amount>.filled_by(rng.below(12), _ => any_amount(edit rng, ladder))
+  working = ladder.working(rows)
+  expect worth(working.total) == total_worth(rows)
+  expect working.steps.reversed().map(step => step.written) == working.total.smaller_places()
+
+  var carry = 0
+  for unit, step in working.steps {
+    index = working.steps.size - 1 - unit
+    var sum = i128(carry)
+    for row in rows { sum += row.smaller_places()[index] }
+    expect (step.symbol, step.carried_in, step.sum) == (ladder.symbols()[index + 1], carry, sum)
+    expect step.carried_out == sum / ladder.bases()[index]
+    carry = step.carried_out
+  }
+
+  var largest = nat(carry)
+  for row in rows { largest = largest.add(row.largest_place()) }
+  expect largest == working.total.largest_place()
+}
+
+test "a slip in any one place is caught" {
+  var rng = random.new(each(0..200))
+  ladder = any_ladder(edit rng)
+  rows = List<Amount>.filled_by(3, _ => any_amount(edit rng, ladder))
+  symbol = ladder.symbols()[rng.below(ladder.symbols().size)]
+  slip = ladder.of(1, symbol)
+  total = ladder.from_smallest(total_worth(rows))
+  expect ladder.working(rows).check(total) == :correct
+  expect ladder.working(rows).check(total.plus(slip)) == :over(slip, symbol)
+  expect ladder.working(rows + [slip]).check(total) == :under(slip, symbol)
+}

@@ -3,9 +3,19 @@ part of mixedunits
 // A declaration that an amount on one ladder is worth the same as an amount on another, such as
 // that a guinea is £1 1s 0d. It works in both directions.
 pub type Conversion { forward: Rate, backward: Rate }
+  claim @forward.price_ladder.is_same_as(@backward.quantity_ladder)
+  claim @backward.price_ladder.is_same_as(@forward.quantity_ladder)
+
+// Whether these are the conversion's two ladders, in either order.
+pub spec fn Conversion.joins(self, a: Ladder, b: Ladder) -> Bool {
+  (a.is_same_as(@forward.quantity_ladder) and b.is_same_as(@forward.price_ladder))
+    or (b.is_same_as(@forward.quantity_ladder) and a.is_same_as(@forward.price_ladder))
+}
 
 // Declares that two amounts are worth the same. Neither can be zero.
 pub fn Conversion.new(one: Amount, other: Amount) -> Conversion fails Refusal {
+  claim if succeeds { result.joins(one.ladder, other.ladder) }
+
   // Otherwise a shilling could be declared to be worth two.
   if one.ladder.is_same_as(other.ladder) { fail :same_ladder }
   Conversion { forward: Rate(other, one), backward: Rate(one, other) }
@@ -21,6 +31,8 @@ pub fn Conversion.convert(self, amount: Amount) -> Valuation fails Refusal {
 // amount's ladder, and comes with what was left over in converting `other`.
 pub fn Amount.plus_converted(self, other: Amount, conversion: Conversion) -> Valuation
     fails Refusal {
+  claim succeeds == conversion.joins(@ladder, other.ladder)
+
   Valuation { amount, remainder } = conversion.convert(other)
   Valuation { amount: @plus(amount), remainder }
 }

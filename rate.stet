@@ -29,6 +29,7 @@ pub data Valuation { amount: Amount, remainder: Fraction }
 // Returns what a quantity costs at this rate.
 pub fn Rate.price(self, quantity: Amount) -> Valuation fails Refusal {
   claim succeeds == @quantity_ladder.is_same_as(quantity.ladder)
+  claim if succeeds { result.amount.ladder.is_same_as(@price_ladder) }
 
   @quantity_ladder.check_same(quantity.ladder)
   if @price_short(quantity) is some(valuation) { return valuation }

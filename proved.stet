@@ -1,0 +1,46 @@
+// This file is only here for its proofs. It has no "pub module" line, so users can't import it.
+//
+// They show that the biased addition and subtraction are exact for every word of pounds, shillings
+// and pence. Other layouts are only tested.
+import ./packing/word { Masks, lay_out }
+
+const sterling = Masks {
+  width: 5,
+  bias: ((32 - 20) << 5) | (32 - 12),
+  field_tops: 0b10000_10000,
+  used: u64.max_value(),
+}
+
+expect lay_out([12, 20]).map(layout => layout.masks) == [sterling]
+
+spec fn pence(word: u64) -> Int { word % 32 }
+spec fn shillings(word: u64) -> Int { word / 32 % 32 }
+spec fn pounds(word: u64) -> Int { word / 1024 }
+spec fn is_below_bases(word: u64) -> Bool { pence(word) < 12 and shillings(word) < 20 }
+
+// A carry out of the word is worth 2^54 pounds.
+pub proof fn sterling_sum_is_exact(x: u64, y: u64) {
+  require is_below_bases(x), is_below_bases(y)
+
+  spec sum = sterling.add(x, y, 0)
+  spec all_pence = pence(x) + pence(y)
+  spec all_shillings = shillings(x) + shillings(y) + Int(all_pence >= 12)
+  spec all_pounds = pounds(x) + pounds(y) + Int(all_shillings >= 20)
+  claim is_below_bases(sum.0)
+  claim pence(sum.0) + 12 * Int(all_pence >= 12) == all_pence by bits
+  claim shillings(sum.0) + 20 * Int(all_shillings >= 20) == all_shillings by bits
+  claim pounds(sum.0) + sum.1 * (1 << 54) == all_pounds by bits
+}
+
+pub proof fn sterling_difference_is_exact(x: u64, y: u64) {
+  require is_below_bases(x), is_below_bases(y)
+
+  spec difference = sterling.subtract(x, y, 0)
+  spec pence_left = pence(x) - pence(y)
+  spec shillings_left = shillings(x) - shillings(y) - Int(pence_left < 0)
+  spec pounds_left = pounds(x) - pounds(y) - Int(shillings_left < 0)
+  claim is_below_bases(difference.0)
+  claim pence(difference.0) - 12 * Int(pence_left < 0) == pence_left by bits
+  claim shillings(difference.0) - 20 * Int(shillings_left < 0) == shillings_left by bits
+  claim pounds(difference.0) - difference.1 * (1 << 54) == pounds_left by bits
+}

@@ -12,3 +12,12 @@
 4. Dividing, pricing and converting never lose a farthing: what doesn't come out even is returned as the remainder.
 5. Amounts from different ladders are never added without a declared conversion.
 6. The carries that are shown are those of a correct sum done by hand, and a wrong written total is never passed.
+
+## Other rules that a user would notice
+- A base is a whole number. A step such as 5½ yards to the rod needs a smaller unit (11 half-yards), or two ladders and a conversion.
+- A ladder's symbols can't be blank or repeated.
+- An amount prints all of its places, even zeros. A symbol follows its figure with no space, except that £, ₤, $, €, ¥, ₹ and ƒ go in front.
+- `==` on amounts from different ladders is false, where `compare` refuses them.
+- A rate may be between amounts on one ladder, as a discount is, and its price may be zero. A conversion needs two different ladders, and neither side can be zero.
+- Conversions don't chain: each joins only its own two ladders.
+- A wrong total's verdict names the smallest unit whose figure is wrong.

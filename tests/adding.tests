@@ -1,3 +1,4 @@
+import mixedunits { Ladder }
 import random
 import ./model { nat, worth }
 import ./samples { any_amount, any_ladder, lsd, scots, sterling }
@@ -30,6 +31,11 @@ test "pounds Scots don't mix with pounds sterling" {
   expect total.add(other) fails :different_ladders("sterling", "Scots")
   expect sterling().zero().plus(scots().zero()) fails :different_ladders(_, _)
   expect total == lsd(2, 0, 0)
+}
+
+test "ladders that differ only in a smaller unit's symbol don't mix" {
+  other = Ladder("sterling", "£", [("s", 20), ("p", 12)]).amount([1, 0, 0])
+  expect lsd(2, 0, 0).plus(other) fails :different_ladders("sterling", "sterling")
 }
 
 test "sums, differences and comparisons agree with the plain version" {

@@ -8,6 +8,17 @@ test "an amount prints every place, with a currency sign in front" {
   expect "{Ladder("books", " vols", []).amount([7])}" == "7 vols"
 }
 
+test "every currency sign goes in front, in any place" {
+  sign = each("£", "₤", "$", "€", "¥", "₹", "ƒ")
+  expect "{Ladder("money", sign, [("c", 100)]).amount([3, 5])}" == "{sign}3 5c"
+  expect "{Ladder("money", "purse", [(sign, 100)]).amount([3, 5])}" == "3purse {sign}5"
+}
+
+test "any other symbol follows its figure, even if it has a sign in it" {
+  symbol = each("¢", "L", "£E", "US$", " £")
+  expect "{Ladder("money", symbol, []).amount([3])}" == "3{symbol}"
+}
+
 test "places that don't fit the ladder are refused" {
   expect lsd(0, 20, 0) fails :place_out_of_range("s", 20)
   expect lsd(0, 19, 12) fails :place_out_of_range("d", 12)

@@ -22,6 +22,12 @@ test "ladders are the same only if their names, symbols and bases are" {
     sterling(),
     scots(),
     Ladder("sterling", "l", [("s", 20), ("d", 12)]),
+    Ladder("sterling", "£", [("s", 20), ("p", 12)]),
+    Ladder("sterling", "£", [("d", 20), ("s", 12)]),
+    Ladder("sterling", "£", [("s", 20), ("d", 13)]),
+    Ladder("Sterling", "£", [("s", 20), ("d", 12)]),
+    Ladder("sterling", "₤", [("s", 20), ("d", 12)]),
+    Ladder("sterling", "$", [("s", 20), ("d", 12)]),
     Ladder("sterling", "£", [("s", 12), ("d", 20)]),
     Ladder("sterling", "£", [("s", 20)]),
     Ladder("sterling", "£", [("s2", 20)]),

@@ -1,7 +1,7 @@
 import mixedunits { Rate, Valuation }
 import random
 import ./model { expect_valuation, nat, worth }
-import ./samples { any_amount, any_ladder, lsd, scots, weight }
+import ./samples { any_amount, any_ladder, lsd, scots, sterling, weight }
 
 test "2cwt 1qr 14lb at £1 8s 0d a hundredweight comes out even" {
   rate = Rate(lsd(1, 8, 0), weight().of(1, "cwt"))
@@ -25,6 +25,14 @@ test "a rate is for some quantity of one ladder" {
   rate = Rate(lsd(1, 0, 0), weight().of(1, "cwt"))
   expect rate.price(lsd(1, 0, 0)) fails :different_ladders("avoirdupois", "sterling")
   expect rate.price(scots().zero()) fails :different_ladders("avoirdupois", "Scots")
+}
+
+test "a price is exact on both sides of 2^64 of the smallest unit" {
+  // With no offset, the answer is exactly 2^64 pence.
+  (per, offset) = (each(1, 3, 112, 1 << 20), each(-1, 0, 1))
+  pounds = (per << 32) + offset
+  rate = Rate(sterling().of(1 << 32, "d"), weight().of(per, "lb"))
+  expect_valuation(rate.price(weight().of(pounds, "lb")), nat(pounds).shl(32), nat(per))
 }
 
 test "the price and the remainder make up the exact price" {

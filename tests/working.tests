@@ -28,6 +28,21 @@ test "the working prints as a table" {
   ]
 }
 
+test "each carry is printed under the unit that it goes into" {
+  troy = Ladder("troy", "lb", [("oz", 12), ("dwt", 20), ("gr", 24)])
+  rows = [[1, 5, 9, 23], [0, 3, 12, 20], [2, 0, 15, 22], [0, 4, 6, 10]]
+  expect "{troy.working(rows.map(row => troy.amount(row)))}".lines() == [
+    "          lb  oz  dwt  gr",
+    "           1   5    9  23",
+    "           0   3   12  20",
+    "           2   0   15  22",
+    "           0   4    6  10",
+    "carried    1   2    3",
+    "comes to   4  14   45  75",
+    "total      4   2    5   3",
+  ]
+}
+
 test "a sum of no rows, on a ladder of one unit" {
   working = Ladder("books", "vols", []).working([])
   expect "{working}".lines() == ["          vols", "carried", "comes to     0", "total        0"]

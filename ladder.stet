@@ -19,6 +19,9 @@ type Definition {
   // The lowest word's is first.
   layouts: List<Layout>,
 }
+  claim @symbols.size == @bases.size + 1
+  claim @identity.bytes == identity_of(@name, @symbols, @bases)
+  claim word.lay_out(@bases.reversed()) returns _ and @layouts == word.lay_out(@bases.reversed())
 
 Definition is Equal
 
@@ -39,12 +42,30 @@ LadderError is Shown {
 // how many of it make one of the unit before, as in Ladder("sterling", "£", [("s", 20), ("d",
 // 12)]).
 pub fn Ladder.new(name: Str, largest: Str, smaller: [(Str, Int)]) -> Ladder fails LadderError {
+  claim if succeeds { result.name() == name and result.symbols()[0] == largest }
+  claim if succeeds { result.bases().size == smaller.size }
+  claim if succeeds {
+    every index, (symbol, base) in smaller {
+      result.symbols()[index + 1] == symbol and result.bases()[index] == base
+    }
+  }
+
   var symbols: List<Text> = [largest], bases = List<Base>()
   var identity = "{name.size}:{name}{largest.size}:{largest}"
-  for (symbol, base) in smaller {
+  for index, (symbol, base) in smaller {
+    invariant symbols.size == index + 1 and bases.size == index
+    invariant symbols[0] == largest
+    invariant every at in 0..index {
+      symbols[at + 1] == smaller[at].0 and bases[at] == smaller[at].1
+    }
+
+    invariant identity.bytes == identity_of(name, symbols, bases)
+
+    spec (symbols_before, bases_before) = (symbols, bases)
     symbols.push(symbol)
     bases.push(Base.of(base) else fail :base_below_two(symbol))
     identity.add("{symbol.size}:{symbol}{base},")
+    proof identity_grows(name, symbols_before, bases_before, symbol, base)
   }
 
   check_symbols(symbols)
@@ -71,6 +92,11 @@ pub fn Ladder.bases(self) -> List<Int> { @definition.bases.map(base => Int(base)
 
 // Gives the same answer as ==, faster.
 pub fn Ladder.is_same_as(self, other: Ladder) -> Bool {
+  claim result
+    == (@name() == other.name() and @symbols() == other.symbols() and @bases() == other.bases())
+  claim result == (self == other)
+
+  proof identity_is_unique(@definition.value, other.definition.value)
   @definition.identity == other.definition.identity
 }
 

@@ -6,6 +6,7 @@
 pub module
 
 part ladder, amount, smallest, adding, scaling, rate, conversion, column, working
+part proofs/identity
 
 import big { Nat }
 import unicode

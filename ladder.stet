@@ -21,6 +21,9 @@ type Definition {
 }
   claim @symbols.size == @bases.size + 1
   claim @identity.bytes == identity_of(@name, @symbols, @bases)
+  claim word.is_laid_out(@layouts, @bases.reversed())
+
+  // So the same bases always have the same layouts.
   claim word.lay_out(@bases.reversed()) returns _ and @layouts == word.lay_out(@bases.reversed())
 
 Definition is Equal

@@ -10,11 +10,14 @@
 // The fields of a word all have the same width. That wastes a few bits, but it lets a single shift
 // turn the carries into a mask of whole fields.
 
+part meaning, proofs/layout
+
 // The places leave a word's highest bit free, so the product of their bases fits in a u64.
 pub const max_place_bits = 63
 
 pub type Base = Int where it >= 2
 pub type Width = Int where 1 <= it <= max_place_bits
+pub type PlaceBits = Int where 0 <= it <= max_place_bits
 
 // All that addition and subtraction need to know about a word.
 pub data Masks {
@@ -93,21 +96,45 @@ pub type Layout {
   // The smallest unit's base is first.
   pub readonly bases: List<Base>,
   pub readonly masks: Masks,
-  pub readonly place_bits: Int where 0 <= it <= max_place_bits,
+  pub readonly place_bits: PlaceBits,
 
   // The product of the bases.
   pub readonly radix: u64 where it > 0,
 }
+  claim @place_bits == @bases.size * @masks.width and @radix == product(@bases, @bases.size)
+  claim has_fields(@masks.bias, @masks.field_tops, @masks.width, @bases, @bases.size)
+  claim has_spare(@masks, @place_bits)
 
 pub Layout is Equal
 
-fn width_for(base: Base) -> Width { u64(base - 1).bit_width() }
+fn width_for(base: Base) -> Width {
+  claim base <= 1 << result
+
+  u64(base - 1).bit_width()
+}
 
 fn Layout.new(bases: [Base], spare: Spare) -> Layout {
+  claim result.bases == bases
+  claim if spare is :padding {
+    result.spare_limit() == 0
+  } else {
+    result.masks.used == u64.max_value()
+  }
+
   width = width_for(bases.max() else 2)
-  place_bits = width * bases.size
+  place_bits: PlaceBits = bases.size * width
   var bias: u64 = 0, field_tops: u64 = 0, used = u64.max_value(), radix: u64 = 1
   for index, base in bases {
+    invariant radix == product(bases, index) and has_fields(bias, field_tops, width, bases, index)
+    invariant above(bias, index * width) == 0 and above(field_tops, index * width) == 0
+
+    proof {
+      field_position(index, bases.size, width)
+      top_bit(index * width, width)
+      setting_field(bias, (u64(1) << width) - u64(base), index, width)
+      setting_field(field_tops, u64(1) << (width - 1), index, width)
+    }
+
     radix *= u64(base)
     bias |= ((u64(1) << width) - u64(base)) << (index * width)
     field_tops |= u64(1) << (index * width + width - 1)
@@ -116,6 +143,8 @@ fn Layout.new(bases: [Base], spare: Spare) -> Layout {
   // Padding is biased with ones, so that a carry runs through it and out of the word.
   if spare is :padding {
     used = (u64(1) << place_bits) - 1
+    proof higher_bits_leave_fields(bias, ~used, bases.size, width)
+    prove (bias | ~used) | used == u64.max_value() by bits
     bias |= ~used
   }
 
@@ -125,16 +154,24 @@ fn Layout.new(bases: [Base], spare: Spare) -> Layout {
 // Shares places out among as few words as it can, given their bases from the smallest unit up. The
 // largest unit has no base, and starts in the spare bits of the last word.
 pub fn lay_out(bases: [Base]) -> List<Layout> {
+  claim is_laid_out(result, bases)
+
   var layouts = List<Layout>(), start = 0, width = 1
   for index, base in bases {
+    invariant 0 <= start <= index and is_started(layouts, bases, start)
+
     width = max(width, width_for(base))
     if width * (index + 1 - start) > max_place_bits {
-      layouts.push(Layout(bases[start..index], :padding))
+      layout = Layout(bases[start..index], :padding)
+      proof next_layout(layouts, bases, start, layout)
+      layouts.push(layout)
       (start, width) = (index, width_for(base))
     }
   }
 
-  layouts.push(Layout(bases[start..], :largest_unit))
+  last = Layout(bases[start..], :largest_unit)
+  proof next_layout(layouts, bases, start, last)
+  layouts.push(last)
   layouts
 }
 

@@ -1,0 +1,64 @@
+// What a word stands for. The claims are written in these terms.
+part of word
+
+// The bits from `at` up.
+pub spec fn above(word: u64, at: Int) -> u64 {
+  if 0 <= at <= 63 { word >> at } else { 0 }
+}
+
+spec fn field(word: u64, at: Int, width: Width) -> u64 { above(word, at) & ((u64(1) << width) - 1) }
+
+spec fn field_number(word: u64, index: Int, width: Width) -> u64 {
+  opaque
+  field(word, index * width, width)
+}
+
+// The product of the first `count` bases.
+spec fn product(bases: [Base], count: Int) -> Int {
+  claim result >= 1
+
+  if 0 < count <= bases.size { product(bases, count - 1) * bases[count - 1] } else { 1 }
+}
+
+// Whether the first `count` fields of these masks are right for their bases.
+spec fn has_fields(bias: u64, field_tops: u64, width: Width, bases: [Base], count: Int) -> Bool {
+  opaque
+  0 <= count <= bases.size and every index in 0..count {
+    field_number(bias, index, width) == (1 << width) - bases[index]
+      and field_number(field_tops, index, width) == u64(1) << (width - 1)
+  }
+}
+
+// The spare bits are either a binary number, or padding that's biased with ones.
+spec fn has_spare(masks: Masks, place_bits: PlaceBits) -> Bool {
+  opaque
+  masks.field_tops >> place_bits == 0
+    and ((masks.used == u64.max_value() and masks.bias >> place_bits == 0)
+      or (masks.used == (u64(1) << place_bits) - 1 and masks.bias | masks.used == u64.max_value()))
+}
+
+// How many places there are in the words below this one.
+pub spec fn places_before(layouts: [Layout], position: Int) -> Int {
+  claim result >= 0
+
+  if not 0 < position <= layouts.size { return 0 }
+  places_before(layouts, position - 1) + layouts[position - 1].bases.size
+}
+
+// Whether the layouts have these bases in order, and only the last has room for the largest unit.
+pub spec fn is_laid_out(layouts: [Layout], bases: [Base]) -> Bool {
+  opaque
+  layouts.size > 0
+    and places_before(layouts, layouts.size) == bases.size
+    and layouts[layouts.size - 1].masks.used == u64.max_value()
+    and (every position in 0..layouts.size - 1 { layouts[position].spare_limit() == 0 })
+    and (every position in 0..layouts.size {
+      has_bases(layouts[position], bases, places_before(layouts, position))
+    })
+}
+
+pub spec fn has_bases(layout: Layout, bases: [Base], start: Int) -> Bool {
+  0 <= start
+    and start + layout.bases.size <= bases.size
+    and layout.bases == bases[start..start + layout.bases.size]
+}

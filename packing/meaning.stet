@@ -62,3 +62,49 @@ pub spec fn has_bases(layout: Layout, bases: [Base], start: Int) -> Bool {
     and start + layout.bases.size <= bases.size
     and layout.bases == bases[start..start + layout.bases.size]
 }
+
+// A word's place, counting from the smallest.
+pub spec fn Layout.figure(self, word: u64, index: Int) -> Int {
+  claim result >= 0
+
+  field_number(word, index, @masks.width)
+}
+
+// The number in a word's spare bits.
+pub spec fn Layout.spare(self, word: u64) -> u64 { word >> @place_bits }
+
+// Whether every place is below its base, and any padding is clear.
+pub spec fn Layout.allows(self, word: u64) -> Bool {
+  opaque
+  @spare(word) <= @spare_limit()
+    and every index in 0..@bases.size { @figure(word, index) < @bases[index] }
+}
+
+// What 1 in this place is worth in the word's lowest unit.
+pub spec fn Layout.weight(self, index: Int) -> Int { product(@bases, index) }
+
+// What the first `count` places are worth.
+pub spec fn Layout.value_below(self, word: u64, count: Int) -> Int {
+  claim result >= 0
+
+  if count <= 0 { return 0 }
+  @value_below(word, count - 1) + @weight(count - 1) * @figure(word, count - 1)
+}
+
+// What the whole word is worth.
+pub spec fn Layout.value(self, word: u64) -> Int {
+  opaque
+
+  claim result >= 0
+
+  @value_below(word, @bases.size) + @radix * @spare(word)
+}
+
+// What a carry out of the word is worth.
+pub spec fn Layout.capacity(self) -> Int {
+  opaque
+
+  claim result >= 1
+
+  @radix * (@spare_limit() + 1)
+}

@@ -10,7 +10,7 @@
 // The fields of a word all have the same width. That wastes a few bits, but it lets a single shift
 // turn the carries into a mask of whole fields.
 
-part meaning, proofs/layout
+part meaning, proofs/layout, proofs/places
 
 // The places leave a word's highest bit free, so the product of their bases fits in a u64.
 pub const max_place_bits = 63
@@ -178,6 +178,12 @@ pub fn lay_out(bases: [Base]) -> List<Layout> {
 // Returns one of a word's places, counting from the smallest.
 pub fn Layout.place(self, word: u64, index: Int) -> Int {
   require 0 <= index < @bases.size
+  claim result == @figure(word, index)
+
+  proof {
+    @field_is_right(index)
+    @figure_is_field(word, index)
+  }
 
   Int((word >> (index * @masks.width)) & ((u64(1) << @masks.width) - 1))
 }
@@ -190,7 +196,12 @@ pub fn Layout.at_place(self, value: Int, index: Int) -> u64 {
 }
 
 // Returns a word without its spare bits.
-pub fn Layout.fields(self, word: u64) -> u64 { word & ((u64(1) << @place_bits) - 1) }
+pub fn Layout.fields(self, word: u64) -> u64 {
+  claim @value(result) == @value_below(word, @bases.size)
+
+  proof @dropping_spare(word)
+  word & ((u64(1) << @place_bits) - 1)
+}
 
 // Returns the largest number that the spare bits can hold, which is 0 if they're padding.
 pub fn Layout.spare_limit(self) -> u64 { @masks.used >> @place_bits }
@@ -198,15 +209,34 @@ pub fn Layout.spare_limit(self) -> u64 { @masks.used >> @place_bits }
 // Returns what a word is worth in its lowest unit, spare bits included. That's never more than the
 // word itself, since no base is above 2^width.
 pub fn Layout.worth(self, word: u64) -> u64 {
+  claim result == @value(word)
+
+  proof @value_from_parts(word)
   var count = word >> @place_bits
-  for index, base in reverse @bases { count = count * u64(base) + u64(@place(word, index)) }
+  for index, base in reverse @bases {
+    invariant @value_below(word, index) + @weight(index) * count == @value(word)
+
+    proof @moving_a_place(word, index, count)
+    count = count * u64(base) + u64(@place(word, index))
+  }
+
   count
 }
 
 // Carries a count of the lowest unit through the fields. Returns them, and what's carried out.
 pub fn Layout.spread(self, count: u64) -> (u64, u64) {
+  claim @allows(result.0) and @spare(result.0) == 0
+  claim @value(result.0) + @radix * result.1 == count
+
+  proof @zero_is_worth_nothing()
   var word: u64 = 0, rest = count
   for index, base in @bases {
+    invariant @allows(word) and @is_clear_from(word, index)
+    invariant @value(word) + @weight(index) * rest == count
+
+    proof @setting_place(word, rest % u64(base), index)
+    prove @weight(index) * rest
+      == @weight(index) * (rest % u64(base)) + @weight(index + 1) * (rest / u64(base))
     word |= (rest % u64(base)) <<% (index * @masks.width)
     rest /= u64(base)
   }

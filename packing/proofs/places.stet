@@ -1,0 +1,178 @@
+// Shows what a word's places are worth.
+part of word
+
+// Whether nothing has been set from this place up.
+pub spec fn Layout.is_clear_from(self, word: u64, index: Int) -> Bool {
+  above(word, index * @masks.width) == 0
+}
+
+pub proof fn Layout.value_from_parts(self, word: u64) {
+  claim @value(word) == @value_below(word, @bases.size) + @radix * @spare(word)
+  claim @capacity() == @radix * (@spare_limit() + 1) and @radix == @weight(@bases.size)
+  claim if @allows(word) { @spare(word) <= @spare_limit() }
+
+  unfold @value(word)
+  unfold @capacity()
+  unfold @allows(word)
+}
+
+proof fn Layout.field_is_right(self, index: Int) {
+  require 0 <= index < @bases.size
+
+  spec (at, width) = (index * @masks.width, @masks.width)
+  claim 0 <= at and at + width == (index + 1) * width and at + width <= @place_bits
+  claim field(@masks.bias, at, width) == (1 << width) - @bases[index]
+  claim field(@masks.field_tops, at, width) == u64(1) << (width - 1)
+
+  field_position(index, @bases.size, width)
+  unfold has_fields(@masks.bias, @masks.field_tops, width, @bases, @bases.size)
+  unfold field_number(@masks.bias, index, width)
+  unfold field_number(@masks.field_tops, index, width)
+}
+
+proof fn Layout.figure_is_field(self, word: u64, index: Int) {
+  claim @figure(word, index) == field(word, index * @masks.width, @masks.width)
+
+  unfold field_number(word, index, @masks.width)
+}
+
+pub proof fn Layout.figure_is_below_base(self, word: u64, index: Int) {
+  require @allows(word), 0 <= index < @bases.size
+  claim @figure(word, index) < @bases[index]
+
+  unfold @allows(word)
+}
+
+// Moves one place from the part of a number that's below some unit to the part that's above it.
+pub proof fn Layout.moving_a_place(self, word: u64, index: Int, higher: Int) {
+  require 0 <= index < @bases.size
+  claim @value_below(word, index + 1) + @weight(index + 1) * higher
+    == @value_below(word, index) + @weight(index) * (higher * @bases[index] + @figure(word, index))
+}
+
+proof fn Layout.same_figures(self, a: u64, b: u64, count: Int) {
+  require 0 <= count, every index in 0..count { @figure(a, index) == @figure(b, index) }
+  claim @value_below(a, count) == @value_below(b, count)
+
+  if count > 0 { @same_figures(a, b, count - 1) }
+}
+
+pub proof fn Layout.places_are_below_weight(self, word: u64, count: Int) {
+  require @allows(word), 0 <= count <= @bases.size
+  claim @value_below(word, count) < @weight(count)
+
+  if count > 0 {
+    @places_are_below_weight(word, count - 1)
+    @figure_is_below_base(word, count - 1)
+    scaling_keeps_order(@figure(word, count - 1), @bases[count - 1], @weight(count - 1))
+  }
+}
+
+pub proof fn Layout.value_is_below_capacity(self, word: u64) {
+  require @allows(word)
+  claim @value(word) < @capacity()
+
+  @value_from_parts(word)
+  @places_are_below_weight(word, @bases.size)
+  scaling_keeps_order(@spare(word), @spare_limit() + 1, @radix)
+}
+
+proof fn Layout.zero_below(self, count: Int) {
+  claim @value_below(0, count) == 0
+
+  if count > 0 {
+    @zero_below(count - 1)
+    @figure_is_field(0, count - 1)
+  }
+}
+
+pub proof fn Layout.zero_is_worth_nothing(self) {
+  claim @allows(0) and @value(0) == 0
+
+  prove every index in 0..@bases.size { @figure(0, index) == 0 } by { @figure_is_field(0, index) }
+
+  @zero_below(@bases.size)
+  @value_from_parts(0)
+}
+
+proof fn clear_field(word: u64, from: Int, at: Int, width: Width) {
+  require 0 <= from <= at <= 63, word >> from == 0
+  claim word >> at == 0 and field(word, at, width) == 0 by bits
+}
+
+proof fn Layout.clear_places(self, word: u64, from: Int, count: Int) {
+  require 0 <= from <= count <= @bases.size, @is_clear_from(word, from)
+  claim @value_below(word, count) == @value_below(word, from) and @is_clear_from(word, count)
+  claim every index in from..count { @figure(word, index) == 0 }
+
+  if from < count {
+    @clear_places(word, from, count - 1)
+    @field_is_right(count - 1)
+    @figure_is_field(word, count - 1)
+    clear_field(word, (count - 1) * @masks.width, count * @masks.width, @masks.width)
+  }
+}
+
+// Fills in the place above the last one that's been set.
+pub proof fn Layout.setting_place(self, word: u64, value: Int, index: Int) {
+  require 0 <= index < @bases.size, 0 <= value < @bases[index]
+  require @allows(word), @is_clear_from(word, index)
+
+  spec after = word | (u64(value) <<% (index * @masks.width))
+  claim u64(value) << (index * @masks.width) == u64(value) <<% (index * @masks.width)
+  claim @allows(after) and @is_clear_from(after, index + 1)
+  claim @value(after) == @value(word) + @weight(index) * value
+
+  @field_is_right(index)
+  setting_field(word, u64(value), index, @masks.width)
+  @clear_places(word, index, @bases.size)
+  @clear_places(after, index + 1, @bases.size)
+  @same_figures(word, after, index)
+  @value_from_parts(word)
+  @value_from_parts(after)
+  unfold @allows(word)
+  unfold @allows(after)
+}
+
+proof fn spare_bits(word: u64, value: u64, at: PlaceBits) {
+  require word >> at == 0, value <= u64.max_value() >> at
+  claim (word | (value <<% at)) >> at == value by bits
+  claim (value <<% at) & ((u64(1) << at) - 1) == 0 by bits
+}
+
+// Fills in the spare bits.
+pub proof fn Layout.setting_spare(self, word: u64, value: u64) {
+  require @allows(word), @spare(word) == 0, value <= @spare_limit()
+
+  spec after = word | (value <<% @place_bits)
+  claim @allows(after) and @value(after) == @value(word) + @radix * value
+
+  spare_bits(word, value, @place_bits)
+  higher_bits_leave_fields(word, value <<% @place_bits, @bases.size, @masks.width)
+  @same_figures(word, after, @bases.size)
+  @value_from_parts(word)
+  @value_from_parts(after)
+  unfold @allows(word)
+  unfold @allows(after)
+}
+
+proof fn masking_leaves_field(word: u64, from: Int, at: Int, width: Width) {
+  require 0 <= at, at + width <= from <= 63
+  claim field(word & ((u64(1) << from) - 1), at, width) == field(word, at, width) by bits
+}
+
+proof fn Layout.dropping_spare(self, word: u64) {
+  spec after = word & ((u64(1) << @place_bits) - 1)
+  claim @value(after) == @value_below(word, @bases.size)
+
+  prove every index in 0..@bases.size { @figure(after, index) == @figure(word, index) } by {
+    @field_is_right(index)
+    @figure_is_field(word, index)
+    @figure_is_field(after, index)
+    masking_leaves_field(word, @place_bits, index * @masks.width, @masks.width)
+  }
+
+  prove @spare(after) == 0 by bits
+  @same_figures(word, after, @bases.size)
+  @value_from_parts(after)
+}

@@ -1,7 +1,8 @@
 // This file is only here for its proofs. It has no "pub module" line, so users can't import it.
 //
-// They show that the biased addition and subtraction are exact for every word of pounds, shillings
-// and pence. Other layouts are only tested.
+// They work out the biased addition and subtraction of pounds, shillings and pence in plain
+// figures, as a check on the general proof in packing/proofs/carries.stet. The two share no
+// definitions.
 import ./packing/word { Masks, lay_out }
 
 const sterling = Masks {

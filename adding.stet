@@ -15,19 +15,40 @@ pub fn Amount.add(edit self, other: Amount) fails Refusal {
   claim if fails { identical(self, old self) }
 
   @ladder.check_same(other.ladder)
+  proof {
+    @ladder.allows_high(@low, @high)
+    @ladder.allows_high(other.low, other.high)
+    @ladder.layout_at(0).sum_is_exact(@low, other.low, 0)
+  }
+
   (low, carry) = @ladder.masks_at(0).add(@low, other.low, 0)
+  proof @ladder.allows_joined(low, @high)
   @low = low
   if carry != 0 or not other.high.is_empty() { @add_high(other.high, carry) }
 }
 
 fn Amount.add_high(edit self, others: [u64], carry_in: u64) {
+  proved require @ladder.allows([0] + others), carry_in <= 1
+  claim identical(@ladder, old @ladder)
+
   var high = replace(edit @high, []), carry = carry_in
   high.grow_to(max(high.size, others.size) + 1, 0)
+  proof @ladder.allows_same((old self).words(), [@low] + high)
   for index, edit sum in high {
+    invariant @ladder.allows([@low] + high) and carry <= 1
+
+    spec other = word_in([0] + others, index + 1)
+    proof {
+      @ladder.allows_word([0] + others, index + 1)
+      @ladder.layout_at(index + 1).sum_is_exact(sum, other, carry)
+    }
+
     (sum, carry) = @ladder.masks_at(index + 1).add(sum, others.get(index) else 0, carry)
   }
 
+  spec sums = high
   @high = without_leading_zeros(high)
+  proof @ladder.allows_same([@low] + sums, [@low] + @high)
 }
 
 // Returns the sum of any number of amounts, which all have to be on this ladder.
@@ -44,9 +65,24 @@ pub fn Amount.minus(self, other: Amount) -> Amount fails Refusal {
   claim if succeeds { @ladder.is_same_as(other.ladder) }
 
   if @compare(other) < 0 { fail :negative }
+  proof {
+    @ladder.allows_high(@low, @high)
+    @ladder.allows_high(other.low, other.high)
+    @ladder.layout_at(0).difference_is_exact(@low, other.low, 0)
+  }
+
   var (low, borrow) = @ladder.masks_at(0).subtract(@low, other.low, 0)
+  proof @ladder.allows_joined(low, @high)
   var high = copy @high
   for index, edit difference in high {
+    invariant @ladder.allows([low] + high) and borrow <= 1
+
+    proof {
+      @ladder.allows_word(other.words(), index + 1)
+      @ladder.layout_at(index + 1)
+        .difference_is_exact(difference, word_in(other.words(), index + 1), borrow)
+    }
+
     masks = @ladder.masks_at(index + 1)
     (difference, borrow) = masks.subtract(difference, other.word_at(index + 1), borrow)
   }
@@ -72,6 +108,9 @@ pub fn Amount.compare(self, other: Amount) -> Int fails Refusal {
 }
 
 fn without_leading_zeros(take words: List<u64>) -> List<u64> {
+  claim result.is_prefix_of(old words) and is_zero_from(old words, result.size)
+  claim result.is_empty() or result[result.size - 1] != 0
+
   while words.last() is some(0) { _ = words.pop() }
   words
 }

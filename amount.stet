@@ -7,10 +7,15 @@ part of mixedunits
 // nothing. No amount ends with a high word of zero, so equal amounts have equal words.
 pub type Amount { pub readonly ladder: Ladder, low: u64, high: List<u64> }
   where high.is_empty() or high[high.size - 1] != 0
+  // Every place is below its own base.
+  claim @ladder.allows([@low] + @high)
 
 Amount is Equal
 
-pub fn Ladder.zero(self) -> Amount { Amount { ladder: self, low: 0, high: [] } }
+pub fn Ladder.zero(self) -> Amount {
+  proof @layout_at(0).zero_is_worth_nothing()
+  Amount { ladder: self, low: 0, high: [] }
+}
 
 // Makes an amount from one number for each unit, from the largest down. A place that has reached
 // its base is refused, since it's likely to have been miscopied.
@@ -24,8 +29,25 @@ pub fn Ladder.amount(self, places: [Int]) -> Amount fails Refusal {
   }
 
   var amount = @zero(), unit = places.size - 1
+  proof @layout_is(0)
   for position, layout in layouts {
+    invariant identical(amount.ladder, self) and unit == @base_index(position, 0) + 1
+    invariant is_zero_from(amount.words(), position)
+    invariant position == 0
+      or @layout_at(position - 1).spare(word_in(amount.words(), position - 1)) == 0
+
+    proof @layout_is(position)
     for index in 0..layout.bases.size {
+      invariant identical(amount.ladder, self) and unit == @base_index(position, index) + 1
+      invariant is_zero_from(amount.words(), position + 1)
+      invariant layout.is_clear_from(word_in(amount.words(), position), index)
+
+      proof {
+        @base_is(position, index)
+        @allows_word(amount.words(), position)
+        layout.setting_place(word_in(amount.words(), position), places[unit], index)
+      }
+
       amount.set_bits(position, layout.at_place(places[unit], index))
       unit -= 1
     }
@@ -87,10 +109,17 @@ fn Amount.word_count(self) -> Int { 1 + @high.size }
 
 // The words past the end are all zero.
 fn Amount.word_at(self, position: Size) -> u64 {
+  claim result == word_in(@words(), position)
+
   if position == 0 { @low } else { @high.get(position - 1) else 0 }
 }
 
 fn Amount.set_bits(edit self, position: Size, bits: u64) {
+  spec before = (old self).words()
+  proved require @ladder.layout_at(position).allows(word_in(before, position) | bits)
+  claim identical(@ladder, old @ladder)
+  claim is_replaced(before, @words(), position, word_in(before, position) | bits)
+
   if position == 0 {
     @low |= bits
   } else if position <= @high.size {
@@ -98,14 +127,42 @@ fn Amount.set_bits(edit self, position: Size, bits: u64) {
   } else if bits != 0 {
     @high.extend(List.filled(position - @word_count(), u64(0)) + [bits])
   }
+
+  proof @ladder.allows_replaced(before, [@low] + @high, position, word_in(before, position) | bits)
 }
 
 // Fills in the largest place, which has to be zero, from its digits in base 2^64.
 fn Amount.set_largest(edit self, limbs: [u64]) {
+  spec last = (old @ladder).last_layout()
+  proved require @ladder.layout_at(last).spare(word_in(@words(), last)) == 0
+  proved require is_zero_from(@words(), last + 1)
+  claim identical(@ladder, old @ladder)
+
   first = @ladder.definition.layouts.size - 1
   shift = @ladder.definition.layouts[first].place_bits
   for index, limb in limbs {
+    invariant identical(@ladder, old @ladder)
+    invariant index > 0 or identical(self, old self)
+
+    proof {
+      @ladder.layout_is(first)
+      if index == 0 {
+        @ladder.allows_word(@words(), first)
+        @ladder.layout_at(first).shifting_into_spare(limb)
+        @ladder.layout_at(first)
+          .setting_spare(word_in(@words(), first), limb & @ladder.layout_at(first).spare_limit())
+      } else {
+        @ladder.binary_word(first + index, word_in(@words(), first + index) | (limb <<% shift))
+      }
+    }
+
     @set_bits(first + index, limb <<% shift)
-    if shift > 0 { @set_bits(first + index + 1, limb >> (64 - shift)) }
+    if shift > 0 {
+      proof @ladder.binary_word(
+        first + index + 1,
+        word_in(@words(), first + index + 1) | (limb >> (64 - shift)),
+      )
+      @set_bits(first + index + 1, limb >> (64 - shift))
+    }
   }
 }

@@ -12,6 +12,8 @@ pub type Column {
   // The rest of each row that has more than one word, in the order of the rows.
   highs: List<HighWords>,
 }
+  claim @ladder.layout_at(0).allows_all(@lows)
+  claim every high in @highs { @ladder.allows([0] + high.words) }
 
 type HighWords { row: Size, words: List<u64> }
 
@@ -25,6 +27,7 @@ pub fn Column.push(edit self, amount: Amount) fails Refusal {
   claim if fails { identical(self, old self) }
 
   @ladder.check_same(amount.ladder)
+  proof @ladder.allows_high(amount.low, amount.high)
   if not amount.high.is_empty() {
     @highs.push(HighWords { row: @lows.size, words: amount.high })
   }
@@ -35,7 +38,13 @@ pub fn Column.push(edit self, amount: Amount) fails Refusal {
 // Returns a row, counting from 0.
 pub fn Column.get(self, row: Int) -> Amount? {
   low = try @lows.get(row)
-  Amount { ladder: @ladder, low, high: @highs_between(row, row + 1).first()?.words else [] }
+  high = @highs_between(row, row + 1).first()?.words else []
+  proof {
+    @ladder.layout_at(0).zero_is_worth_nothing()
+    @ladder.allows_joined(low, high)
+  }
+
+  Amount { ladder: @ladder, low, high }
 }
 
 pub fn Column.total(self) -> Amount { @subtotal(0, @size()) }
@@ -45,16 +54,28 @@ pub fn Column.total(self) -> Amount { @subtotal(0, @size()) }
 pub fn Column.subtotal(self, start: Int, end: Int) -> Amount {
   require 0 <= start <= end <= @size()
 
+  proof @ladder.layout_is(0)
   layout = @ladder.definition.layouts[0]
-  (low, carries) = layout.masks.total(@lows[start..end])
+  (low, carries) = layout.total(@lows[start..end])
   var total = Amount { ladder: @ladder, low, high: [] }
   if carries > 0 {
     // A carry is worth a whole low word, so the amount that these make has no low word of its own.
     one_carry = Nat.from_u64(layout.radix).shl(layout.spare_limit().bit_width())
-    total.high = @ladder.from_smallest(one_carry.mul(Nat.from_u64(carries))).high
+    carried = @ladder.from_smallest(one_carry.mul(Nat.from_u64(carries)))
+    proof {
+      @ladder.allows_high(carried.low, carried.high)
+      @ladder.allows_joined(low, carried.high)
+    }
+
+    total.high = carried.high
   }
 
-  for high in @highs_between(start, end) { total.add_high(high.words, 0) }
+  for high in @highs_between(start, end) {
+    invariant identical(total.ladder, @ladder)
+
+    total.add_high(high.words, 0)
+  }
+
   total
 }
 

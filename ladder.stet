@@ -97,7 +97,7 @@ pub fn Ladder.bases(self) -> List<Int> { @definition.bases.map(base => Int(base)
 pub fn Ladder.is_same_as(self, other: Ladder) -> Bool {
   claim result
     == (@name() == other.name() and @symbols() == other.symbols() and @bases() == other.bases())
-  claim result == (self == other)
+  claim result == (self == other) and result == identical(self, other)
 
   proof identity_is_unique(@definition.value, other.definition.value)
   @definition.identity == other.definition.identity
@@ -110,5 +110,8 @@ fn Ladder.check_same(self, other: Ladder) fails Refusal {
 
 // Returns the masks for one of an amount's words.
 fn Ladder.masks_at(self, position: Size) -> Masks {
+  claim result == @layout_at(position).masks
+
+  proof @layout_is(position)
   @definition.layouts.get(position)?.masks else word.binary
 }

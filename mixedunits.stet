@@ -6,7 +6,7 @@
 pub module
 
 part ladder, amount, smallest, adding, scaling, rate, conversion, column, working
-part proofs/identity
+part meaning, proofs/identity, proofs/words
 
 import big { Nat }
 import unicode

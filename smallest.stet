@@ -15,14 +15,22 @@ pub fn Amount.to_smallest(self) -> Nat {
 
 // Returns the amount that's worth this many of the smallest unit.
 pub fn Ladder.from_smallest(self, count: Nat) -> Amount {
+  claim identical(result.ladder, self)
+
   var amount = @zero(), rest = copy count
   for position, layout in @definition.layouts {
+    invariant identical(amount.ladder, self) and is_zero_from(amount.words(), position)
+    invariant position == 0
+      or @layout_at(position - 1).spare(word_in(amount.words(), position - 1)) == 0
+
+    proof @layout_is(position)
     division = rest.div_rem(Nat.from_u64(layout.radix)) else panic("a radix isn't zero")
     worth = division.remainder.to_u64() else panic("a remainder is below the radix")
     amount.set_bits(position, layout.spread(worth).0)
     rest = division.quotient
   }
 
+  proof @layout_is(0)
   amount.set_largest(rest.limbs)
   amount
 }
@@ -45,5 +53,10 @@ fn Ladder.from_short_count(self, count: u64) -> Amount {
   layout = @definition.layouts[0]
   (fields, rest) = layout.spread(count)
   if rest > layout.spare_limit() { return @from_smallest(Nat.from_u64(count)) }
+  proof {
+    @layout_is(0)
+    layout.setting_spare(fields, rest)
+  }
+
   Amount { ladder: self, low: fields | (rest <<% layout.place_bits), high: [] }
 }

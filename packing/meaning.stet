@@ -108,3 +108,14 @@ pub spec fn Layout.capacity(self) -> Int {
 
   @radix * (@spare_limit() + 1)
 }
+
+pub spec fn Layout.allows_all(self, words: [u64]) -> Bool {
+  every word in words { @allows(word) }
+}
+
+pub spec fn Layout.total_value(self, words: [u64]) -> Int { words.sum(word => @value(word)) }
+
+// The layout of a word that only holds a binary digit of the largest unit.
+pub spec fn binary_layout() -> Layout {
+  Layout { bases: [], masks: binary, place_bits: 0, radix: 1 }
+}

@@ -10,7 +10,7 @@
 // The fields of a word all have the same width. That wastes a few bits, but it lets a single shift
 // turn the carries into a mask of whole fields.
 
-part meaning, proofs/layout, proofs/places, proofs/carries
+part meaning, proofs/layout, proofs/places, proofs/carries, proofs/totals
 
 // The places leave a word's highest bit free, so the product of their bases fits in a u64.
 pub const max_place_bits = 63
@@ -61,11 +61,21 @@ const lanes = 16
 
 // Returns the sum of many words, and how many times it carried into the next word. Each addition
 // has to wait for the one before, so this keeps a separate sum in each lane of a vector.
-pub simd fn Masks.total(self, words: [u64]) -> (u64, u64) {
+pub simd fn Layout.total(self, words: [u64]) -> (u64, u64) {
+  proved require @allows_all(words)
+  claim @allows(result.0) and @value(result.0) + @capacity() * result.1 == @total_value(words)
+
+  proof @zero_is_worth_nothing()
+  masks = @masks
   var sums = [u64(0); lanes], carry_counts = [u64(0); lanes], at: Size = 0
   while at + lanes <= words.size {
+    invariant at <= words.size and @is_partial_total(sums, carry_counts, words[..at])
+
     for lane in 0..lanes {
-      (sum, carry) = @add(sums[lane], words[at + lane], 0)
+      invariant @is_partial_total(sums, carry_counts, words[..at + lane])
+
+      (sum, carry) = masks.add(sums[lane], words[at + lane], 0)
+      proof @adding_in_a_lane(sums, carry_counts, words, at + lane, lane)
       sums[lane] = sum
       carry_counts[lane] = carry_counts[lane] +% carry  // It can't exceed the number of words.
     }
@@ -75,13 +85,22 @@ pub simd fn Masks.total(self, words: [u64]) -> (u64, u64) {
 
   (of_lanes, lane_carries) = @add_each(0, sums)
   (total, last_carries) = @add_each(of_lanes, words[at..])
+  prove @total_value(words) == @total_value(words[..at]) + @total_value(words[at..])
   (total, carry_counts.sum() + lane_carries + last_carries)
 }
 
-fn Masks.add_each(self, start: u64, words: [u64]) -> (u64, u64) {
+fn Layout.add_each(self, start: u64, words: [u64]) -> (u64, u64) {
+  proved require @allows(start), @allows_all(words)
+  claim @allows(result.0)
+  claim @value(result.0) + @capacity() * result.1 == @value(start) + @total_value(words)
+
   var total = start, carries: u64 = 0
-  for word in words {
-    (sum, carry) = @add(total, word, 0)
+  for index, word in words {
+    invariant @allows(total)
+    invariant @value(total) + @capacity() * carries == @value(start) + @total_value(words[..index])
+
+    proof @sum_is_exact(total, word, 0)
+    (sum, carry) = @masks.add(total, word, 0)
     total = sum
     carries += carry
   }

@@ -176,3 +176,10 @@ proof fn Layout.dropping_spare(self, word: u64) {
   @same_figures(word, after, @bases.size)
   @value_from_parts(after)
 }
+
+// In a word that has the largest unit, the spare bits can hold whatever is shifted into them.
+pub proof fn Layout.shifting_into_spare(self, limb: u64) {
+  require @masks.used == u64.max_value()
+  claim limb <<% @place_bits == (limb & @spare_limit()) <<% @place_bits by bits
+  claim limb & @spare_limit() <= @spare_limit() by bits
+}

@@ -60,23 +60,65 @@ pub fn Ladder.amount(self, places: [Int]) -> Amount fails Refusal {
 // Returns one number for each unit, from the largest down. If the first could be too large for an
 // Int, use largest_place and smaller_places.
 pub fn Amount.places(self) -> List<Int> fails Refusal {
+  claim succeeds == (@largest() <= Int.max_value())
+  claim if succeeds {
+    result == [@largest()] + @smaller_places() and @ladder.worth(result) == @value()
+  }
+
   largest = @largest_place().to_integer().to_int() else fail :too_large_for_int
   [largest] + @smaller_places()
 }
 
 // Returns how many of the largest unit there are.
 pub fn Amount.largest_place(self) -> Nat {
+  claim result.value() == @largest()
+
   layouts = @ladder.definition.layouts
   first = layouts.size - 1
   words = List.filled_by(max(@word_count() - first, 0), index => @word_at(first + index))
+  proof {
+    @ladder.layout_is(first)
+    unfold @largest()
+  }
+
+  prove words == words_from(@words(), first)
   Nat.from_limbs(words).shr(layouts[first].place_bits)
 }
 
 // Returns every place but the largest, from the largest down.
 pub fn Amount.smaller_places(self) -> List<Int> {
+  claim result.size == @ladder.bases().size
+  claim every index, figure in result { 0 <= figure < @ladder.bases()[index] }
+  claim @ladder.worth([@largest()] + result) == @value()
+
+  proof {
+    @value_from_largest()
+    @ladder.layout_is(0)
+  }
+
   var places = List<Int>()
   for position, layout in reverse @ladder.definition.layouts {
+    invariant places.size == @ladder.base_index(position, 0) + 1 and @ladder.are_below_bases(places)
+    invariant @ladder.joined(@words(), position, @ladder.worth([@largest()] + places)) == @value()
+
+    spec bits = word_in(@words(), position)
+    proof {
+      @ladder.layout_is(position)
+      layout.value_from_parts(bits)
+    }
+
     for index in reverse 0..layout.bases.size {
+      spec higher = @ladder.worth([@largest()] + places)
+
+      invariant places.size == @ladder.base_index(position, index) + 1
+      invariant @ladder.are_below_bases(places)
+      invariant @ladder.joined(
+        @words(),
+        position,
+        layout.value_below(bits, index) + layout.weight(index) * higher,
+      ) == @value()
+
+      proof @reading_a_place(places, position, index)
       places.push(layout.place(@word_at(position), index))
     }
   }

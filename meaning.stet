@@ -1,9 +1,36 @@
 // What an amount stands for. The claims are written in these terms.
 part of mixedunits
 
+// What these figures, from the largest unit's down, come to in the smallest unit. So £3 4s 6d is
+// (3 * 20 + 4) * 12 + 6.
+pub spec fn Ladder.worth(self, places: [Int]) -> Int {
+  if places.size <= 1 { return places.first() else 0 }
+  last = places.size - 1
+  @worth(places[..last]) * (@definition.bases.get(last - 1) else 1) + places[last]
+}
+
+// The amount as a count of its smallest unit. It's defined from the words, and `smaller_places`
+// claims that it's what the amount's figures are worth.
+pub spec fn Amount.value(self) -> Int {
+  claim result >= 0
+
+  @ladder.value(@words())
+}
+
+// How many of the largest unit there are.
+pub spec fn Amount.largest(self) -> Int {
+  opaque
+  last = @ladder.last_layout()
+  big.limbs_value(words_from(@words(), last)) / big.power(2, @ladder.layout_at(last).place_bits)
+}
+
 spec fn Amount.words(self) -> [u64] { [@low] + @high }
 
 spec fn word_in(words: [u64], position: Int) -> u64 { words.get(position) else 0 }
+
+spec fn words_from(words: [u64], start: Int) -> [u64] {
+  if 0 <= start <= words.size { words[start..] } else { [] }
+}
 
 spec fn Ladder.layout_at(self, position: Int) -> Layout {
   opaque
@@ -21,4 +48,28 @@ spec fn Ladder.allows(self, words: [u64]) -> Bool {
 // Where a word's place comes among the ladder's bases, which start from the largest.
 spec fn Ladder.base_index(self, position: Int, index: Int) -> Int {
   @definition.bases.size - 1 - word.places_before(@definition.layouts, position) - index
+}
+
+// What 1 in this word is worth.
+spec fn Ladder.weight(self, position: Int) -> Int {
+  claim result >= 1
+
+  if position <= 0 { 1 } else { @weight(position - 1) * @layout_at(position - 1).capacity() }
+}
+
+// What the first `count` words are worth.
+spec fn Ladder.value_below(self, words: [u64], count: Int) -> Int {
+  claim result >= 0
+
+  if count <= 0 { return 0 }
+  @value_below(words, count - 1)
+    + @weight(count - 1) * @layout_at(count - 1).value(word_in(words, count - 1))
+}
+
+spec fn Ladder.value(self, words: [u64]) -> Int {
+  opaque
+
+  claim result >= 0
+
+  @value_below(words, words.size)
 }

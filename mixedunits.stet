@@ -6,7 +6,7 @@
 pub module
 
 part ladder, amount, smallest, adding, scaling, rate, conversion, column, working
-part meaning, proofs/identity, proofs/words
+part meaning, proofs/identity, proofs/words, proofs/reading
 
 import big { Nat }
 import unicode

@@ -2,10 +2,16 @@ part of mixedunits
 
 // Returns the amount as a count of its ladder's smallest unit.
 pub fn Amount.to_smallest(self) -> Nat {
+  claim result.value() == @value()
+
   if @short_count() is some(count) { return Nat.from_u64(count) }
 
+  proof @value_from_largest()
   var count = @largest_place()
   for position, layout in reverse @ladder.definition.layouts {
+    invariant @ladder.joined(@words(), position, count.value()) == @value()
+
+    proof @ladder.layout_is(position)
     worth = layout.worth(layout.fields(@word_at(position)))
     count = count.mul(Nat.from_u64(layout.radix)).add(Nat.from_u64(worth))
   }
@@ -45,6 +51,13 @@ pub fn Ladder.of(self, count: Int, symbol: Str) -> Amount fails Refusal {
 
 // Like to_smallest, for an amount of one word. It allocates nothing.
 fn Amount.short_count(self) -> u64? {
+  claim if result is some(count) { count == @value() }
+
+  proof {
+    @ladder.layout_is(0)
+    @ladder.one_word(@low)
+  }
+
   if @high.is_empty() { @ladder.definition.layouts[0].worth(@low) } else { none }
 }
 

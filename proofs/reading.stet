@@ -1,0 +1,145 @@
+// Shows that an amount's value is what its places are worth.
+part of mixedunits
+
+spec fn Ladder.are_below_bases(self, places: [Int]) -> Bool {
+  places.size <= @definition.bases.size
+    and every index, figure in places { 0 <= figure < @definition.bases[index] }
+}
+
+// What the places in the first `count` words are worth, with `higher` of the unit above them.
+spec fn Ladder.joined(self, words: [u64], count: Int, higher: Int) -> Int {
+  if count <= 0 { return higher }
+  layout = @layout_at(count - 1)
+  @joined(
+    words,
+    count - 1,
+    layout.value_below(word_in(words, count - 1), layout.bases.size) + layout.radix * higher,
+  )
+}
+
+// The words past the end add nothing.
+proof fn Ladder.value_is_below(self, words: [u64], count: Int) {
+  require count >= words.size
+  claim @value_below(words, count) == @value(words)
+
+  unfold @value(words)
+  if count > words.size {
+    @value_is_below(words, count - 1)
+    @layout_at(count - 1).zero_is_worth_nothing()
+  }
+}
+
+proof fn Ladder.one_word(self, low: u64) {
+  claim @value([low]) == @layout_at(0).value(low)
+
+  @value_is_below([low], 1)
+}
+
+proof fn Ladder.joined_is_linear(self, words: [u64], count: Int, higher: Int) {
+  require @allows(words), 0 <= count <= @last_layout()
+  claim @joined(words, count, higher) == @value_below(words, count) + @weight(count) * higher
+
+  if count > 0 {
+    (layout, bits) = (@layout_at(count - 1), word_in(words, count - 1))
+    @layout_is(count - 1)
+    @allows_word(words, count - 1)
+    layout.value_from_parts(bits)
+    prove layout.capacity() == layout.radix
+      and layout.value(bits) == layout.value_below(bits, layout.bases.size)
+    @joined_is_linear(words, count - 1, layout.value(bits) + layout.capacity() * higher)
+  }
+}
+
+proof fn first_limb(words: [u64], position: Int) {
+  require 0 <= position
+  claim big.limbs_value(words_from(words, position))
+    == word_in(words, position) + (1 << 64) * big.limbs_value(words_from(words, position + 1))
+
+  if position < words.size { prove words[position..][1..] == words[position + 1..] }
+}
+
+// The words after the last layout are a binary number.
+proof fn Ladder.binary_words(self, words: [u64], position: Int) {
+  require position > @last_layout(), position >= 0
+  decreases max(words.size - position, 0)
+  claim @value(words)
+    == @value_below(words, position)
+      + @weight(position) * big.limbs_value(words_from(words, position))
+
+  if position >= words.size {
+    @value_is_below(words, position)
+  } else {
+    @binary_words(words, position + 1)
+    @binary_word(position, words[position])
+    first_limb(words, position)
+    multiply_both_sides(
+      big.limbs_value(words_from(words, position)),
+      words[position] + (1 << 64) * big.limbs_value(words_from(words, position + 1)),
+      @weight(position),
+    )
+  }
+}
+
+proof fn shifting_limbs(low: u64, higher: Int, shift: word.PlaceBits) {
+  require higher >= 0
+  claim (low + (1 << 64) * higher) / big.power(2, shift)
+    == (low >> shift) + ((u64.max_value() >> shift) + 1) * higher
+
+  big.power_of_two_is_shift(shift)
+  (unit, room) = (1 << shift, (u64.max_value() >> shift) + 1)
+  prove room * unit == 1 << 64 by { cases shift }
+  multiply_both_sides(room * unit, 1 << 64, higher)
+  prove low == (low >> shift) * unit + low % unit
+  division_is_unique(low + (1 << 64) * higher, unit, (low >> shift) + room * higher, low % unit)
+}
+
+proof fn Amount.value_from_largest(self) {
+  claim @largest() >= 0
+  claim @value() == @ladder.joined(@words(), @ladder.last_layout() + 1, @largest())
+
+  last = @ladder.last_layout()
+  (layout, bits) = (@ladder.layout_at(last), word_in(@words(), last))
+  higher = big.limbs_value(words_from(@words(), last + 1))
+  @ladder.layout_is(0)
+  @ladder.layout_is(last)
+  first_limb(@words(), last)
+  shifting_limbs(bits, higher, layout.place_bits)
+  prove @largest() == layout.spare(bits) + (layout.spare_limit() + 1) * higher by {
+    unfold @largest()
+  }
+
+  layout.value_from_parts(bits)
+  multiply_both_sides(
+    @largest(),
+    layout.spare(bits) + (layout.spare_limit() + 1) * higher,
+    layout.radix,
+  )
+  multiply_both_sides(layout.capacity(), layout.radix * (layout.spare_limit() + 1), higher)
+  prove layout.value_below(bits, layout.bases.size) + layout.radix * @largest()
+    == layout.value(bits) + layout.capacity() * higher
+  @ladder.binary_words(@words(), last + 1)
+  @ladder.joined_is_linear(@words(), last, layout.value(bits) + layout.capacity() * higher)
+}
+
+proof fn Amount.reading_a_place(self, places: [Int], position: Int, index: Int) {
+  spec layout = @ladder.layout_at(position)
+  spec bits = word_in(@words(), position)
+  spec more = places + [layout.figure(bits, index)]
+
+  require 0 <= position <= @ladder.last_layout(), 0 <= index < layout.bases.size
+  require places.size == @ladder.base_index(position, index), @ladder.are_below_bases(places)
+
+  claim @ladder.are_below_bases(more)
+  claim layout.value_below(bits, index) + layout.weight(index) * @ladder.worth([@largest()] + more)
+    == layout.value_below(bits, index + 1)
+      + layout.weight(index + 1) * @ladder.worth([@largest()] + places)
+
+  @ladder.base_is(position, index)
+  @ladder.allows_word(@words(), position)
+  layout.figure_is_below_base(bits, index)
+  higher = @ladder.worth([@largest()] + places)
+  prove ([@largest()] + more)[..places.size + 1] == [@largest()] + places
+  prove @ladder.worth([@largest()] + more)
+    == higher * layout.bases[index] + layout.figure(bits, index)
+  layout.moving_a_place(bits, index, higher)
+}

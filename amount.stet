@@ -13,13 +13,27 @@ pub type Amount { pub readonly ladder: Ladder, low: u64, high: List<u64> }
 Amount is Equal
 
 pub fn Ladder.zero(self) -> Amount {
-  proof @layout_at(0).zero_is_worth_nothing()
+  claim identical(result.ladder, self) and result.value() == 0
+
+  proof {
+    @layout_at(0).zero_is_worth_nothing()
+    @one_word(0)
+  }
+
   Amount { ladder: self, low: 0, high: [] }
 }
 
 // Makes an amount from one number for each unit, from the largest down. A place that has reached
 // its base is refused, since it's likely to have been miscopied.
 pub fn Ladder.amount(self, places: [Int]) -> Amount fails Refusal {
+  claim succeeds
+    == (places.size == @symbols().size
+      and places[0] >= 0
+      and every index, base in @bases() { 0 <= places[index + 1] < base })
+  claim if succeeds {
+    identical(result.ladder, self) and result.value() == @worth(places)
+  }
+
   Definition { symbols, bases, layouts, .. } = @definition
   if places.size != symbols.size { fail :wrong_place_count(symbols.size, places.size) }
   for index, value in places {
@@ -33,19 +47,29 @@ pub fn Ladder.amount(self, places: [Int]) -> Amount fails Refusal {
   for position, layout in layouts {
     invariant identical(amount.ladder, self) and unit == @base_index(position, 0) + 1
     invariant is_zero_from(amount.words(), position)
+    invariant amount.value() + @lowest_unit(position) * @worth(places[..unit + 1]) == @worth(places)
     invariant position == 0
       or @layout_at(position - 1).spare(word_in(amount.words(), position - 1)) == 0
 
-    proof @layout_is(position)
+    proof {
+      @layout_is(position)
+      @lowest_unit_is_weight(position)
+      layout.value_from_parts(0)
+    }
+
     for index in 0..layout.bases.size {
       invariant identical(amount.ladder, self) and unit == @base_index(position, index) + 1
       invariant is_zero_from(amount.words(), position + 1)
       invariant layout.is_clear_from(word_in(amount.words(), position), index)
+      invariant amount.value()
+          + @weight(position) * (layout.weight(index) * @worth(places[..unit + 1]))
+        == @worth(places)
 
       proof {
         @base_is(position, index)
         @allows_word(amount.words(), position)
         layout.setting_place(word_in(amount.words(), position), places[unit], index)
+        @making_a_place(places, unit, position, index)
       }
 
       amount.set_bits(position, layout.at_place(places[unit], index))
@@ -53,6 +77,7 @@ pub fn Ladder.amount(self, places: [Int]) -> Amount fails Refusal {
     }
   }
 
+  prove big.limbs_value([u64(places[0])]) == places[0]
   amount.set_largest([u64(places[0])])
   amount
 }
@@ -161,6 +186,9 @@ fn Amount.set_bits(edit self, position: Size, bits: u64) {
   proved require @ladder.layout_at(position).allows(word_in(before, position) | bits)
   claim identical(@ladder, old @ladder)
   claim is_replaced(before, @words(), position, word_in(before, position) | bits)
+  claim @value()
+    == (old self).value()
+      + @ladder.gain(position, word_in(before, position), word_in(before, position) | bits)
 
   if position == 0 {
     @low |= bits
@@ -170,7 +198,10 @@ fn Amount.set_bits(edit self, position: Size, bits: u64) {
     @high.extend(List.filled(position - @word_count(), u64(0)) + [bits])
   }
 
-  proof @ladder.allows_replaced(before, [@low] + @high, position, word_in(before, position) | bits)
+  proof {
+    @ladder.allows_replaced(before, [@low] + @high, position, word_in(before, position) | bits)
+    @ladder.value_replaced(before, [@low] + @high, position, word_in(before, position) | bits)
+  }
 }
 
 // Fills in the largest place, which has to be zero, from its digits in base 2^64.
@@ -179,32 +210,29 @@ fn Amount.set_largest(edit self, limbs: [u64]) {
   proved require @ladder.layout_at(last).spare(word_in(@words(), last)) == 0
   proved require is_zero_from(@words(), last + 1)
   claim identical(@ladder, old @ladder)
+  claim @value() == (old self).value() + @ladder.lowest_unit(last + 1) * big.limbs_value(limbs)
 
   first = @ladder.definition.layouts.size - 1
   shift = @ladder.definition.layouts[first].place_bits
+  proof {
+    @ladder.layout_is(first)
+    @ladder.lowest_unit_is_weight(first)
+  }
+
   for index, limb in limbs {
     invariant identical(@ladder, old @ladder)
-    invariant index > 0 or identical(self, old self)
+    invariant word_in(@words(), first + index) >> shift == 0
+      and is_zero_from(@words(), first + index + 1)
+    invariant @value()
+        + @ladder.limb_unit(first + index) * big.limbs_value(words_from(limbs, index))
+      == (old self).value() + @ladder.lowest_unit(last + 1) * big.limbs_value(limbs)
 
     proof {
-      @ladder.layout_is(first)
-      if index == 0 {
-        @ladder.allows_word(@words(), first)
-        @ladder.layout_at(first).shifting_into_spare(limb)
-        @ladder.layout_at(first)
-          .setting_spare(word_in(@words(), first), limb & @ladder.layout_at(first).spare_limit())
-      } else {
-        @ladder.binary_word(first + index, word_in(@words(), first + index) | (limb <<% shift))
-      }
+      @ladder.allows_word(@words(), first + index)
+      @ladder.placing_a_limb(first + index, word_in(@words(), first + index), limbs, index)
     }
 
     @set_bits(first + index, limb <<% shift)
-    if shift > 0 {
-      proof @ladder.binary_word(
-        first + index + 1,
-        word_in(@words(), first + index + 1) | (limb >> (64 - shift)),
-      )
-      @set_bits(first + index + 1, limb >> (64 - shift))
-    }
+    if shift > 0 { @set_bits(first + index + 1, limb >> (64 - shift)) }
   }
 }

@@ -9,6 +9,13 @@ pub spec fn Ladder.worth(self, places: [Int]) -> Int {
   @worth(places[..last]) * (@definition.bases.get(last - 1) else 1) + places[last]
 }
 
+// What one of this unit is worth in the smallest. The largest unit is number 0.
+pub spec fn Ladder.unit_worth(self, unit: Int) -> Int {
+  decreases @definition.bases.size - unit
+
+  if @definition.bases.get(unit) is some(base) { base * @unit_worth(unit + 1) } else { 1 }
+}
+
 // The amount as a count of its smallest unit. It's defined from the words, and `smaller_places`
 // claims that it's what the amount's figures are worth.
 pub spec fn Amount.value(self) -> Int {

@@ -6,7 +6,7 @@
 pub module
 
 part ladder, amount, smallest, adding, scaling, rate, conversion, column, working
-part meaning, proofs/identity, proofs/words, proofs/reading
+part meaning, proofs/identity, proofs/words, proofs/reading, proofs/making
 
 import big { Nat }
 import unicode

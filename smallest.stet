@@ -21,15 +21,20 @@ pub fn Amount.to_smallest(self) -> Nat {
 
 // Returns the amount that's worth this many of the smallest unit.
 pub fn Ladder.from_smallest(self, count: Nat) -> Amount {
-  claim identical(result.ladder, self)
+  claim identical(result.ladder, self) and result.value() == count.value()
 
   var amount = @zero(), rest = copy count
   for position, layout in @definition.layouts {
     invariant identical(amount.ladder, self) and is_zero_from(amount.words(), position)
     invariant position == 0
       or @layout_at(position - 1).spare(word_in(amount.words(), position - 1)) == 0
+    invariant amount.value() + @lowest_unit(position) * rest.value() == count.value()
 
-    proof @layout_is(position)
+    proof {
+      @layout_is(position)
+      @making_a_word(position, rest.value())
+    }
+
     division = rest.div_rem(Nat.from_u64(layout.radix)) else panic("a radix isn't zero")
     worth = division.remainder.to_u64() else panic("a remainder is below the radix")
     amount.set_bits(position, layout.spread(worth).0)
@@ -43,9 +48,19 @@ pub fn Ladder.from_smallest(self, count: Nat) -> Amount {
 
 // Returns any number of one unit, carried into the larger ones, so 25 shillings is £1 5s 0d.
 pub fn Ladder.of(self, count: Int, symbol: Str) -> Amount fails Refusal {
+  claim succeeds == (count >= 0 and @symbols().any(each => each == symbol))
+  claim if succeeds and @symbols().find_where(each => each == symbol) is some(unit) {
+    identical(result.ladder, self) and result.value() == count * @unit_worth(unit)
+  }
+
   unit = @symbols().find_where(each => each == symbol) else fail :unknown_symbol(symbol)
   var smallest = Nat.from_u64(u64.of(count) else fail :negative)
-  for base in @definition.bases[unit..] { smallest = smallest.mul(Nat.from_u64(u64(base))) }
+  for index, base in @definition.bases[unit..] {
+    invariant smallest.value() * @unit_worth(unit + index) == count * @unit_worth(unit)
+
+    smallest = smallest.mul(Nat.from_u64(u64(base)))
+  }
+
   @from_smallest(smallest)
 }
 
@@ -63,12 +78,15 @@ fn Amount.short_count(self) -> u64? {
 
 // Like from_smallest, but allocates nothing if the amount fits in one word.
 fn Ladder.from_short_count(self, count: u64) -> Amount {
+  claim identical(result.ladder, self) and result.value() == count
+
   layout = @definition.layouts[0]
   (fields, rest) = layout.spread(count)
   if rest > layout.spare_limit() { return @from_smallest(Nat.from_u64(count)) }
   proof {
     @layout_is(0)
     layout.setting_spare(fields, rest)
+    @one_word(fields | (rest <<% layout.place_bits))
   }
 
   Amount { ladder: self, low: fields | (rest <<% layout.place_bits), high: [] }

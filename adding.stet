@@ -93,11 +93,28 @@ pub fn Amount.minus(self, other: Amount) -> Amount fails Refusal {
 // Returns -1, 0 or 1 as this amount is less than, equal to or more than another on the same ladder.
 pub fn Amount.compare(self, other: Amount) -> Int fails Refusal {
   claim succeeds == @ladder.is_same_as(other.ladder)
+  claim if succeeds {
+    result == if @value() < other.value() { -1 } else if @value() > other.value() { 1 } else { 0 }
+  }
 
   @ladder.check_same(other.ladder)
 
+  proof {
+    count = max(@words().size, other.words().size)
+    @ladder.value_is_below(@words(), count)
+    @ladder.value_is_below(other.words(), count)
+  }
+
   // Larger units have higher bits, so the words are in the same order as the amounts.
   for position in reverse 0..max(@word_count(), other.word_count()) {
+    invariant @value() - other.value()
+      == @ladder.value_below(@words(), position) - @ladder.value_below(other.words(), position)
+
+    proof {
+      @ladder.higher_word_decides(@words(), other.words(), position)
+      @ladder.higher_word_decides(other.words(), @words(), position)
+    }
+
     (mine, theirs) = (@word_at(position), other.word_at(position))
     if mine != theirs {
       return if mine < theirs { -1 } else { 1 }

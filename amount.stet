@@ -151,7 +151,12 @@ pub fn Amount.smaller_places(self) -> List<Int> {
   places
 }
 
-pub fn Amount.is_zero(self) -> Bool { @low == 0 and @high.is_empty() }
+pub fn Amount.is_zero(self) -> Bool {
+  claim result == (@value() == 0)
+
+  proof @equals_by_value(@ladder.zero())
+  @low == 0 and @high.is_empty()
+}
 
 // Prints as "£3 4s 6d" or "2cwt 0qr 14lb".
 Amount is Shown {

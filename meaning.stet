@@ -9,6 +9,12 @@ pub spec fn Ladder.worth(self, places: [Int]) -> Int {
   @worth(places[..last]) * (@definition.bases.get(last - 1) else 1) + places[last]
 }
 
+// Whether each of these figures, which start from the second unit's, is in range for its base.
+pub spec fn Ladder.are_below_bases(self, places: [Int]) -> Bool {
+  places.size <= @definition.bases.size
+    and every index, figure in places { 0 <= figure < @definition.bases[index] }
+}
+
 // What one of this unit is worth in the smallest. The largest unit is number 0.
 pub spec fn Ladder.unit_worth(self, unit: Int) -> Int {
   decreases @definition.bases.size - unit

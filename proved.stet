@@ -1,9 +1,37 @@
 // This file is only here for its proofs. It has no "pub module" line, so users can't import it.
-//
-// They work out the biased addition and subtraction of pounds, shillings and pence in plain
+import big { Nat }
+import ./mixedunits { Amount, Ladder }
+import ./packing/word { Masks, lay_out }
+
+pub fn smallest_unit_and_back(amount: Amount) -> Bool {
+  claim result
+
+  back = amount.ladder.from_smallest(amount.to_smallest())
+  proof back.equals_by_value(amount)
+  back == amount
+}
+
+pub fn count_and_back(ladder: Ladder, count: Nat) -> Bool {
+  claim result
+
+  back = ladder.from_smallest(count).to_smallest()
+  proof back.equals_by_value(count)
+  back == count
+}
+
+// Figures that are accepted come out as they went in.
+pub fn figures_and_back(ladder: Ladder, places: [Int]) -> Bool {
+  claim succeeds and result
+
+  amount = ladder.amount(places) catch _ { return true }
+  smaller = amount.smaller_places()
+  proof ladder.figures_are_unique(places, [amount.largest()] + smaller)
+  amount.places() == places
+}
+
+// The rest work out the biased addition and subtraction of pounds, shillings and pence in plain
 // figures, as a check on the general proof in packing/proofs/carries.stet. The two share no
 // definitions.
-import ./packing/word { Masks, lay_out }
 
 const sterling = Masks {
   width: 5,

@@ -10,7 +10,7 @@
 // The fields of a word all have the same width. That wastes a few bits, but it lets a single shift
 // turn the carries into a mask of whole fields.
 
-part meaning, proofs/layout, proofs/places, proofs/carries, proofs/totals
+part meaning, proofs/layout, proofs/places, proofs/carries, proofs/totals, proofs/order
 
 // The places leave a word's highest bit free, so the product of their bases fits in a u64.
 pub const max_place_bits = 63

@@ -1,11 +1,6 @@
 // Shows that an amount's value is what its places are worth.
 part of mixedunits
 
-spec fn Ladder.are_below_bases(self, places: [Int]) -> Bool {
-  places.size <= @definition.bases.size
-    and every index, figure in places { 0 <= figure < @definition.bases[index] }
-}
-
 // What the places in the first `count` words are worth, with `higher` of the unit above them.
 spec fn Ladder.joined(self, words: [u64], count: Int, higher: Int) -> Int {
   if count <= 0 { return higher }

@@ -51,7 +51,7 @@ pub spec fn is_laid_out(layouts: [Layout], bases: [Base]) -> Bool {
   layouts.size > 0
     and places_before(layouts, layouts.size) == bases.size
     and layouts[layouts.size - 1].masks.used == u64.max_value()
-    and (every position in 0..layouts.size - 1 { layouts[position].spare_limit() == 0 })
+    and (every position in 0..layouts.size - 1 { layouts[position].is_padded() })
     and (every position in 0..layouts.size {
       has_bases(layouts[position], bases, places_before(layouts, position))
     })
@@ -119,3 +119,5 @@ pub spec fn Layout.total_value(self, words: [u64]) -> Int { words.sum(word => @v
 pub spec fn binary_layout() -> Layout {
   Layout { bases: [], masks: binary, place_bits: 0, radix: 1 }
 }
+
+pub spec fn Layout.is_padded(self) -> Bool { @spare_limit() == 0 and not @bases.is_empty() }

@@ -11,7 +11,7 @@ proof fn Ladder.layout_is(self, position: Int) {
     if position < layouts.size { layouts[position] } else { word.binary_layout() },
   )
   claim if position < @last_layout() {
-    @layout_at(position).spare_limit() == 0
+    @layout_at(position).is_padded()
   } else {
     @layout_at(position).masks.used == u64.max_value()
   }

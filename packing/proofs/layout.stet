@@ -71,7 +71,7 @@ proof fn places_before_push(layouts: [Layout], layout: Layout, position: Int) {
 spec fn is_started(layouts: [Layout], bases: [Base], count: Int) -> Bool {
   opaque
   places_before(layouts, layouts.size) == count
-    and (every position in 0..layouts.size { layouts[position].spare_limit() == 0 })
+    and (every position in 0..layouts.size { layouts[position].is_padded() })
     and (every position in 0..layouts.size {
       has_bases(layouts[position], bases, places_before(layouts, position))
     })
@@ -81,7 +81,7 @@ proof fn next_layout(layouts: [Layout], bases: [Base], start: Int, layout: Layou
   require is_started(layouts, bases, start), has_bases(layout, bases, start)
 
   spec end = start + layout.bases.size
-  claim if layout.spare_limit() == 0 { is_started(layouts + [layout], bases, end) }
+  claim if layout.is_padded() { is_started(layouts + [layout], bases, end) }
   claim if layout.masks.used == u64.max_value() and end == bases.size {
     is_laid_out(layouts + [layout], bases)
   }

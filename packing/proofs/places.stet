@@ -183,3 +183,16 @@ pub proof fn Layout.shifting_into_spare(self, limb: u64) {
   claim limb <<% @place_bits == (limb & @spare_limit()) <<% @place_bits by bits
   claim limb & @spare_limit() <= @spare_limit() by bits
 }
+
+pub proof fn Layout.capacity_is_above_one(self) {
+  require @is_padded() or @masks.used == u64.max_value()
+  claim @capacity() >= 2
+
+  @value_from_parts(0)
+  if @is_padded() {
+    scaling_keeps_order(1, @bases[@bases.size - 1], @weight(@bases.size - 1))
+  } else {
+    prove @spare_limit() >= 1 by bits
+    scaling_keeps_order(1, @spare_limit() + 1, @radix)
+  }
+}

@@ -2,6 +2,11 @@ part of mixedunits
 
 // Returns the amount taken `factor` times.
 pub fn Amount.times(self, factor: Int) -> Amount fails Refusal {
+  claim succeeds == (factor >= 0)
+  claim if succeeds {
+    identical(result.ladder, @ladder) and result.value() == @value() * factor
+  }
+
   multiplier = u64.of(factor) else fail :negative
   if @short_count() is some(count) and count.checked_mul(multiplier) is some(product) {
     return @ladder.from_short_count(product)
@@ -15,6 +20,17 @@ pub data Shares { share: Amount, remainder: Amount }
 
 // Divides the amount into equal shares.
 pub fn Amount.divide(self, shares: Int) -> Shares fails Refusal {
+  claim succeeds == (shares > 0)
+  claim if succeeds {
+    identical(result.share.ladder, @ladder) and identical(result.remainder.ladder, @ladder)
+  }
+
+  claim if succeeds {
+    result.share.value() * shares + result.remainder.value() == @value()
+  }
+
+  claim if succeeds { result.remainder.value() < shares }
+
   divisor = u64.of(shares) else fail :negative
   if divisor == 0 { fail :zero_divisor }
   if @short_count() is some(count) {
@@ -36,7 +52,13 @@ pub data Quotient { times: Nat, remainder: Amount }
 
 // Returns how many times another amount on the same ladder goes into this one.
 pub fn Amount.divide_by_amount(self, divisor: Amount) -> Quotient fails Refusal {
-  claim if succeeds { @ladder.is_same_as(divisor.ladder) }
+  claim succeeds == (@ladder.is_same_as(divisor.ladder) and divisor.value() > 0)
+  claim if succeeds { identical(result.remainder.ladder, @ladder) }
+  claim if succeeds {
+    result.times.value() * divisor.value() + result.remainder.value() == @value()
+  }
+
+  claim if succeeds { result.remainder.value() < divisor.value() }
 
   @ladder.check_same(divisor.ladder)
   division = @to_smallest().div_rem(divisor.to_smallest()) else fail :zero_divisor

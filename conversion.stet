@@ -5,6 +5,9 @@ part of mixedunits
 pub type Conversion { forward: Rate, backward: Rate }
   claim @forward.price_ladder.is_same_as(@backward.quantity_ladder)
   claim @backward.price_ladder.is_same_as(@forward.quantity_ladder)
+  claim not @forward.price_ladder.is_same_as(@forward.quantity_ladder)
+  claim @forward.price_value() == @backward.per_value()
+    and @backward.price_value() == @forward.per_value()
 
 // Whether these are the conversion's two ladders, in either order.
 pub spec fn Conversion.joins(self, a: Ladder, b: Ladder) -> Bool {
@@ -12,9 +15,24 @@ pub spec fn Conversion.joins(self, a: Ladder, b: Ladder) -> Bool {
     or (b.is_same_as(@forward.quantity_ladder) and a.is_same_as(@forward.price_ladder))
 }
 
+// The value of the amount that was declared on this one of its two ladders.
+pub spec fn Conversion.declared_on(self, ladder: Ladder) -> Int {
+  if ladder.is_same_as(@forward.quantity_ladder) {
+    @forward.per_value()
+  } else {
+    @backward.per_value()
+  }
+}
+
 // Declares that two amounts are worth the same. Neither can be zero.
 pub fn Conversion.new(one: Amount, other: Amount) -> Conversion fails Refusal {
   claim if succeeds { result.joins(one.ladder, other.ladder) }
+  claim succeeds
+    == (not one.ladder.is_same_as(other.ladder) and one.value() > 0 and other.value() > 0)
+  claim if succeeds {
+    result.declared_on(one.ladder) == one.value()
+      and result.declared_on(other.ladder) == other.value()
+  }
 
   // Otherwise a shilling could be declared to be worth two.
   if one.ladder.is_same_as(other.ladder) { fail :same_ladder }
@@ -23,6 +41,17 @@ pub fn Conversion.new(one: Amount, other: Amount) -> Conversion fails Refusal {
 
 // Converts an amount on either of the two ladders to the other.
 pub fn Conversion.convert(self, amount: Amount) -> Valuation fails Refusal {
+  claim succeeds
+    == (amount.ladder.is_same_as(@forward.quantity_ladder)
+      or amount.ladder.is_same_as(@backward.quantity_ladder))
+  claim if succeeds { @joins(amount.ladder, result.amount.ladder) }
+  claim if succeeds {
+    result.comes_to(
+      amount.value() * @declared_on(result.amount.ladder),
+      @declared_on(amount.ladder),
+    )
+  }
+
   is_backward = amount.ladder.is_same_as(@backward.quantity_ladder)
   if is_backward { @backward.price(amount) } else { @forward.price(amount) }
 }
@@ -31,7 +60,13 @@ pub fn Conversion.convert(self, amount: Amount) -> Valuation fails Refusal {
 // amount's ladder, and comes with what was left over in converting `other`.
 pub fn Amount.plus_converted(self, other: Amount, conversion: Conversion) -> Valuation
     fails Refusal {
+  spec ours = conversion.declared_on(@ladder)
+  spec theirs = conversion.declared_on(other.ladder)
   claim succeeds == conversion.joins(@ladder, other.ladder)
+  claim if succeeds { identical(result.amount.ladder, @ladder) }
+  claim if succeeds {
+    result.comes_to(@value() * theirs + other.value() * ours, theirs)
+  }
 
   Valuation { amount, remainder } = conversion.convert(other)
   Valuation { amount: @plus(amount), remainder }

@@ -13,11 +13,27 @@ pub type Column {
   highs: List<HighWords>,
 }
   claim @ladder.layout_at(0).allows_all(@lows)
-  claim every high in @highs { @ladder.allows([0] + high.words) }
+  claim every high in @highs { @ladder.allows([0] + high.words) and high.row < @lows.size }
+  claim every later in 0..@highs.size {
+    every earlier in 0..later { @highs[earlier].row < @highs[later].row }
+  }
 
 type HighWords { row: Size, words: List<u64> }
 
-pub fn Column.new(ladder: Ladder) -> Column { Column { ladder, lows: [], highs: [] } }
+// The value of the amount that was pushed as this row.
+pub spec fn Column.row_value(self, row: Int) -> Int {
+  @ladder.layout_at(0).value(word_in(@lows, row)) + @ladder.highs_value(@highs, row, row + 1)
+}
+
+pub spec fn Column.value_between(self, start: Int, end: Int) -> Int {
+  range_list(start, end).sum(row => @row_value(row))
+}
+
+pub fn Column.new(ladder: Ladder) -> Column {
+  claim identical(result.ladder, ladder) and result.size() == 0
+
+  Column { ladder, lows: [], highs: [] }
+}
 
 pub fn Column.size(self) -> Size { @lows.size }
 
@@ -25,38 +41,67 @@ pub fn Column.size(self) -> Size { @lows.size }
 pub fn Column.push(edit self, amount: Amount) fails Refusal {
   claim succeeds == (old @ladder).is_same_as(amount.ladder)
   claim if fails { identical(self, old self) }
+  claim if succeeds {
+    identical(@ladder, old @ladder) and @size() == (old self).size() + 1
+  }
+
+  claim if succeeds { @row_value((old self).size()) == amount.value() }
+  claim every row in 0..(old self).size() { @row_value(row) == (old self).row_value(row) }
 
   @ladder.check_same(amount.ladder)
-  proof @ladder.allows_high(amount.low, amount.high)
+  proof {
+    @ladder.allows_high(amount.low, amount.high)
+    @ladder.low_and_high(amount.low, amount.high)
+    @ladder.highs_in_rows(@highs, @lows.size, @lows.size + 1, 0, 0)
+  }
+
   if not amount.high.is_empty() {
     @highs.push(HighWords { row: @lows.size, words: amount.high })
   }
 
+  prove @highs[..(old @highs).size] == old @highs
   @lows.push(amount.low)
 }
 
 // Returns a row, counting from 0.
 pub fn Column.get(self, row: Int) -> Amount? {
+  claim (result is not none) == (0 <= row < @size())
+  claim if result is some(amount) {
+    identical(amount.ladder, @ladder) and amount.value() == @row_value(row)
+  }
+
   low = try @lows.get(row)
   high = @highs_between(row, row + 1).first()?.words else []
   proof {
     @ladder.layout_at(0).zero_is_worth_nothing()
     @ladder.allows_joined(low, high)
+    @ladder.low_and_high(low, high)
   }
 
   Amount { ladder: @ladder, low, high }
 }
 
-pub fn Column.total(self) -> Amount { @subtotal(0, @size()) }
+pub fn Column.total(self) -> Amount {
+  claim identical(result.ladder, @ladder) and result.value() == @value_between(0, @size())
+
+  @subtotal(0, @size())
+}
 
 // Returns the sum of the rows from `start` up to but not including `end`, such as those of one
 // page.
 pub fn Column.subtotal(self, start: Int, end: Int) -> Amount {
   require 0 <= start <= end <= @size()
+  claim identical(result.ladder, @ladder) and result.value() == @value_between(start, end)
 
-  proof @ladder.layout_is(0)
+  proof {
+    @ladder.layout_is(0)
+    @ladder.one_carry()
+    @rows_add_up(start, end)
+  }
+
   layout = @ladder.definition.layouts[0]
   (low, carries) = layout.total(@lows[start..end])
+  proof @ladder.one_word(low)
   var total = Amount { ladder: @ladder, low, high: [] }
   if carries > 0 {
     // A carry is worth a whole low word, so the amount that these make has no low word of its own.
@@ -65,13 +110,18 @@ pub fn Column.subtotal(self, start: Int, end: Int) -> Amount {
     proof {
       @ladder.allows_high(carried.low, carried.high)
       @ladder.allows_joined(low, carried.high)
+      carried.carries_are_all_high(carries)
+      @ladder.low_and_high(low, carried.high)
     }
 
     total.high = carried.high
   }
 
-  for high in @highs_between(start, end) {
+  highs = @highs_between(start, end)
+  for index, high in highs {
     invariant identical(total.ladder, @ladder)
+    invariant total.value()
+      == layout.total_value(@lows[start..end]) + @ladder.all_highs_value(highs[..index])
 
     total.add_high(high.words, 0)
   }
@@ -80,7 +130,14 @@ pub fn Column.subtotal(self, start: Int, end: Int) -> Amount {
 }
 
 fn Column.highs_between(self, start: Int, end: Int) -> [HighWords] {
-  @highs[
-    @highs.partition_point(high => high.row < start)..@highs.partition_point(high => high.row < end)
-  ]
+  proved require start <= end
+  claim @ladder.all_highs_value(result) == @ladder.highs_value(@highs, start, end)
+  claim every high in result { @ladder.allows([0] + high.words) }
+  claim if end == start + 1 { result.size <= 1 }
+
+  first = @highs.partition_point(high => high.row < start)
+  past = @highs.partition_point(high => high.row < end)
+  proof @ladder.highs_in_rows(@highs, start, end, first, past)
+  prove if past > first + 1 { @highs[first].row < @highs[first + 1].row }
+  @highs[first..past]
 }

@@ -96,13 +96,14 @@ pub fn Amount.places(self) -> List<Int> fails Refusal {
 
 // Returns how many of the largest unit there are.
 pub fn Amount.largest_place(self) -> Nat {
-  claim result.value() == @largest()
+  claim result.value() == @largest() and result.value() == @figure(0)
 
   layouts = @ladder.definition.layouts
   first = layouts.size - 1
   words = List.filled_by(max(@word_count() - first, 0), index => @word_at(first + index))
   proof {
     @ladder.layout_is(first)
+    @largest_is_figure()
     unfold @largest()
   }
 
@@ -114,6 +115,7 @@ pub fn Amount.largest_place(self) -> Nat {
 pub fn Amount.smaller_places(self) -> List<Int> {
   claim result.size == @ladder.bases().size
   claim every index, figure in result { 0 <= figure < @ladder.bases()[index] }
+  claim every index, figure in result { figure == @figure(index + 1) }
   claim @ladder.worth([@largest()] + result) == @value()
 
   proof {
@@ -124,6 +126,7 @@ pub fn Amount.smaller_places(self) -> List<Int> {
   var places = List<Int>()
   for position, layout in reverse @ladder.definition.layouts {
     invariant places.size == @ladder.base_index(position, 0) + 1 and @ladder.are_below_bases(places)
+    invariant every at, figure in places { figure == @figure(at + 1) }
     invariant @ladder.joined(@words(), position, @ladder.worth([@largest()] + places)) == @value()
 
     spec bits = word_in(@words(), position)
@@ -137,13 +140,18 @@ pub fn Amount.smaller_places(self) -> List<Int> {
 
       invariant places.size == @ladder.base_index(position, index) + 1
       invariant @ladder.are_below_bases(places)
+      invariant every at, figure in places { figure == @figure(at + 1) }
       invariant @ladder.joined(
         @words(),
         position,
         layout.value_below(bits, index) + layout.weight(index) * higher,
       ) == @value()
 
-      proof @reading_a_place(places, position, index)
+      proof {
+        @reading_a_place(places, position, index)
+        @figure_is_in_word(position, index)
+      }
+
       places.push(layout.place(@word_at(position), index))
     }
   }

@@ -18,6 +18,7 @@ pub spec fn Ladder.are_below_bases(self, places: [Int]) -> Bool {
 // What one of this unit is worth in the smallest. The largest unit is number 0.
 pub spec fn Ladder.unit_worth(self, unit: Int) -> Int {
   decreases @definition.bases.size - unit
+  claim result >= 1
 
   if @definition.bases.get(unit) is some(base) { base * @unit_worth(unit + 1) } else { 1 }
 }
@@ -28,6 +29,24 @@ pub spec fn Amount.value(self) -> Int {
   claim result >= 0
 
   @ladder.value(@words())
+}
+
+// How many whole ones of this unit the amount comes to.
+pub spec fn Amount.count_of(self, unit: Int) -> Int {
+  opaque
+
+  claim result >= 0
+
+  @value() / @ladder.unit_worth(unit)
+}
+
+// The figure that's written under this unit.
+pub spec fn Amount.figure(self, unit: Int) -> Int {
+  if @ladder.definition.bases.get(unit - 1) is some(base) {
+    @count_of(unit) % base
+  } else {
+    @count_of(unit)
+  }
 }
 
 // How many of the largest unit there are.

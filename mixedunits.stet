@@ -7,7 +7,7 @@ pub module
 
 part ladder, amount, smallest, adding, scaling, rate, conversion, column, working
 part meaning, proofs/identity, proofs/words, proofs/reading, proofs/making, proofs/order
-part proofs/adding, proofs/column, proofs/figures
+part proofs/adding, proofs/column, proofs/figures, proofs/working
 
 import big { Nat }
 import unicode

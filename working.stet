@@ -20,9 +20,40 @@ pub data Step {
   carried_out: Int,
 }
 
+pub spec fn sum_of_figures(rows: [Amount], unit: Int) -> Int { rows.sum(row => row.figure(unit)) }
+
+pub spec fn last_carry(steps: [Step]) -> Int { steps.last()?.carried_out else 0 }
+
+// Whether the step adds up this unit's figures as a clerk would.
+pub spec fn Ladder.is_right_step(
+  self,
+  rows: [Amount],
+  unit: Int,
+  carried_in: Int,
+  step: Step,
+) -> Bool {
+  base = @definition.bases.get(unit - 1) else return false
+  step.symbol == @symbols()[unit]
+    and step.carried_in == carried_in
+    and step.sum == sum_of_figures(rows, unit) + carried_in
+    and 0 <= step.written < base
+    and step.carried_out * base + step.written == step.sum
+}
+
+// Whether each step, from the smallest unit up, takes the carry of the one before and writes the
+// total's figure.
+pub spec fn Ladder.are_right_steps(self, rows: [Amount], total: Amount, steps: [Step]) -> Bool {
+  smallest = @definition.bases.size
+  every index, step in steps {
+    @is_right_step(rows, smallest - index, last_carry(steps[..index]), step)
+      and step.written == total.figure(smallest - index)
+  }
+}
+
 fn work_step(symbol: Str, base: Base, figures: i128, carried_in: Size) -> Step {
   require figures >= 0
 
+  claim result.symbol == symbol
   claim result.carried_in == carried_in and result.sum == figures + carried_in
   claim 0 <= result.written < base
   claim result.carried_out * base + result.written == result.sum
@@ -34,19 +65,52 @@ fn work_step(symbol: Str, base: Base, figures: i128, carried_in: Size) -> Step {
 // Adds up amounts on this ladder, and keeps the carries.
 pub fn Ladder.working(self, rows: [Amount]) -> Working fails Refusal {
   claim succeeds == rows.all(row => @is_same_as(row.ladder))
+  claim if succeeds { result.rows == rows and identical(result.total.ladder, self) }
+  claim if succeeds { result.total.value() == rows.sum(row => row.value()) }
+  claim if succeeds {
+    result.steps.size == @bases().size and @are_right_steps(rows, result.total, result.steps)
+  }
+
+  claim if succeeds {
+    result.total.figure(0) == sum_of_figures(rows, 0) + last_carry(result.steps)
+  }
 
   total = @total(rows)
-  Working { rows: copy rows, steps: @work_steps(rows), total }
+  proof @starting_a_working(rows, total)
+  steps = @work_steps(rows, proof_only(total))
+  proof @ending_a_working(rows, total, steps)
+  Working { rows: copy rows, steps, total }
 }
 
-fn Ladder.work_steps(self, rows: [Amount]) -> List<Step> {
+fn Ladder.work_steps(self, rows: [Amount], total: ProofOnly<Amount>) -> List<Step> {
+  proved require @has_all(rows), identical(total.ladder, self), @is_worked_so_far(rows, total, [])
+  claim result.size == @definition.bases.size and @is_worked_so_far(rows, total, result)
+
   symbols = @symbols()
   var steps = List<Step>(), carry = 0
+  proof @layout_is(0)
   for position, layout in @definition.layouts {
+    invariant @definition.bases.size - steps.size == @base_index(position, 0) + 1
+    invariant @is_worked_so_far(rows, total, steps) and carry == last_carry(steps)
+
+    proof @layout_is(position)
     for index, base in layout.bases {
+      spec unit = @base_index(position, index) + 1
+
+      invariant @definition.bases.size - steps.size == unit
+      invariant @is_worked_so_far(rows, total, steps) and carry == last_carry(steps)
+
+      proof @base_is(position, index)
       var figures: i128 = 0
-      for row in rows { figures += layout.place(row.word_at(position), index) }
+      for at, row in rows {
+        invariant figures == sum_of_figures(rows[..at], unit)
+
+        proof row.figure_is_in_word(position, index)
+        figures += layout.place(row.word_at(position), index)
+      }
+
       step = work_step(symbols[symbols.size - 1 - steps.size], base, figures, carry)
+      proof @taking_a_step(rows, total, steps, step)
       carry = step.carried_out
       steps.push(step)
     }
@@ -69,17 +133,45 @@ Verdict is Shown {
   }
 }
 
+// Whether this is the symbol of the smallest unit in which the two amounts' figures differ.
+pub spec fn Amount.first_differs_under(self, other: Amount, symbol: Text) -> Bool {
+  symbols = @ladder.symbols()
+  any unit in 0..symbols.size {
+    symbols[unit] == symbol
+      and @figure(unit) != other.figure(unit)
+      and every smaller in unit + 1..symbols.size { @figure(smaller) == other.figure(smaller) }
+  }
+}
+
 // Checks a total that was written down.
 pub fn Working.check(self, written: Amount) -> Verdict fails Refusal {
-  claim if succeeds { @total.ladder.is_same_as(written.ladder) }
+  claim succeeds == @total.ladder.is_same_as(written.ladder)
+  claim if succeeds { (result is :correct) == (written.value() == @total.value()) }
+  claim if succeeds and result is :over(by, _) { written.value() == @total.value() + by.value() }
+  claim if succeeds and result is :under(by, _) { written.value() == @total.value() - by.value() }
+  claim if succeeds and result is :over(by, symbol) | :under(by, symbol) {
+    identical(by.ladder, written.ladder) and written.first_differs_under(@total, symbol)
+  }
 
   order = @total.compare(written)
   if order == 0 { return :correct }
 
   // The difference is zero in each place below the first wrong one.
   by = if order < 0 { written.minus(@total) } else { @total.minus(written) }
-  first_wrong = by.smaller_places().find_last_where(value => value != 0)
-  symbol = by.ladder.symbols()[if first_wrong is some(index) { index + 1 } else { 0 }]
+  figures = by.smaller_places()
+  first_wrong = figures.find_last_where(value => value != 0)
+  unit = if first_wrong is some(index) { index + 1 } else { 0 }
+  prove every smaller in unit + 1..by.ladder.symbols().size { by.figure(smaller) == 0 } by {
+    prove figures[smaller - 1] == 0
+  }
+
+  proof if order < 0 {
+    adding_zeros(@total, by, written, unit)
+  } else {
+    adding_zeros(written, by, @total, unit)
+  }
+
+  symbol = by.ladder.symbols()[unit]
   if order < 0 { :over(by, symbol) } else { :under(by, symbol) }
 }
 

@@ -45,6 +45,9 @@ LadderError is Shown {
 // how many of it make one of the unit before, as in Ladder("sterling", "£", [("s", 20), ("d",
 // 12)]).
 pub fn Ladder.new(name: Str, largest: Str, smaller: [(Str, Int)]) -> Ladder fails LadderError {
+  claim succeeds
+    == (smaller.all(((_, base)) => base >= 2)
+      and are_good_symbols([largest] + smaller.map(((symbol, _)) => symbol)))
   claim if succeeds { result.name() == name and result.symbols()[0] == largest }
   claim if succeeds { result.bases().size == smaller.size }
   claim if succeeds {
@@ -71,14 +74,25 @@ pub fn Ladder.new(name: Str, largest: Str, smaller: [(Str, Int)]) -> Ladder fail
     proof identity_grows(name, symbols_before, bases_before, symbol, base)
   }
 
+  prove symbols == [largest] + smaller.map(((symbol, _)) => symbol)
   check_symbols(symbols)
   layouts = word.lay_out(bases.reversed())
   Ladder { definition: Frozen.of(Definition { name, symbols, bases, identity, layouts }) }
 }
 
+// Whether none is blank, and no two are the same.
+pub spec fn are_good_symbols(symbols: [Text]) -> Bool {
+  every index, symbol in symbols { not symbol.is_blank() and not symbols[..index].has(symbol) }
+}
+
 fn check_symbols(symbols: [Text]) fails LadderError {
+  claim succeeds == are_good_symbols(symbols)
+
   var seen = Set<Text>()
-  for symbol in symbols {
+  for index, symbol in symbols {
+    invariant are_good_symbols(symbols[..index])
+    invariant every text: Text { seen.has(text) == symbols[..index].has(text) }
+
     if symbol.is_blank() { fail :blank_symbol }
     if seen.has(symbol) { fail :repeated_symbol(symbol) }
     seen.add(symbol)

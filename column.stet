@@ -18,7 +18,7 @@ pub type Column {
     every earlier in 0..later { @highs[earlier].row < @highs[later].row }
   }
 
-type HighWords { row: Size, words: List<u64> }
+type HighWords { row: Size, words: List<u64> } where words.size > 0 and words[words.size - 1] != 0
 
 // The value of the amount that was pushed as this row.
 pub spec fn Column.row_value(self, row: Int) -> Int {

@@ -5,6 +5,9 @@
 
 pub module
 
+// No figure is too large: every index, shift and sum is proved to fit.
+must only panic explicitly
+
 part ladder, amount, smallest, adding, scaling, rate, conversion, column, working
 part meaning, proofs/identity, proofs/words, proofs/reading, proofs/making, proofs/order
 part proofs/adding, proofs/column, proofs/figures, proofs/working

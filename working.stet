@@ -52,8 +52,9 @@ pub spec fn Ladder.are_right_steps(self, rows: [Amount], total: Amount, steps: [
 
 fn work_step(symbol: Str, base: Base, figures: i128, carried_in: Size) -> Step {
   require figures >= 0
+  proved require figures + carried_in < (Size.max_items() + 1) * base
 
-  claim result.symbol == symbol
+  claim result.symbol == symbol and 0 <= result.carried_out <= Size.max_items()
   claim result.carried_in == carried_in and result.sum == figures + carried_in
   claim 0 <= result.written < base
   claim result.carried_out * base + result.written == result.sum
@@ -92,6 +93,7 @@ fn Ladder.work_steps(self, rows: [Amount], total: ProofOnly<Amount>) -> List<Ste
   for position, layout in @definition.layouts {
     invariant @definition.bases.size - steps.size == @base_index(position, 0) + 1
     invariant @is_worked_so_far(rows, total, steps) and carry == last_carry(steps)
+    invariant 0 <= carry <= Size.max_items()
 
     proof @layout_is(position)
     for index, base in layout.bases {
@@ -99,16 +101,18 @@ fn Ladder.work_steps(self, rows: [Amount], total: ProofOnly<Amount>) -> List<Ste
 
       invariant @definition.bases.size - steps.size == unit
       invariant @is_worked_so_far(rows, total, steps) and carry == last_carry(steps)
+      invariant 0 <= carry <= Size.max_items()
 
       proof @base_is(position, index)
       var figures: i128 = 0
       for at, row in rows {
-        invariant figures == sum_of_figures(rows[..at], unit)
+        invariant figures == sum_of_figures(rows[..at], unit) and figures <= at * (base - 1)
 
         proof row.figure_is_in_word(position, index)
         figures += layout.place(row.word_at(position), index)
       }
 
+      proof mul_monotonic(rows.size, Size.max_items(), base - 1)
       step = work_step(symbols[symbols.size - 1 - steps.size], base, figures, carry)
       proof @taking_a_step(rows, total, steps, step)
       carry = step.carried_out

@@ -90,6 +90,8 @@ pub simd fn Layout.total(self, words: [u64]) -> (u64, u64) {
 }
 
 fn Layout.add_each(self, start: u64, words: [u64]) -> (u64, u64) {
+  claim result.1 <= words.size
+
   proved require @allows(start), @allows_all(words)
   claim @allows(result.0)
   claim @value(result.0) + @capacity() * result.1 == @value(start) + @total_value(words)
@@ -133,6 +135,7 @@ fn width_for(base: Base) -> Width {
 }
 
 fn Layout.new(bases: [Base], spare: Spare) -> Layout {
+  proved require every base in bases { bases.size * width_for(base) <= max_place_bits }
   claim result.bases == bases
   claim if spare is :padding {
     result.spare_limit() == 0
@@ -144,12 +147,15 @@ fn Layout.new(bases: [Base], spare: Spare) -> Layout {
   place_bits: PlaceBits = bases.size * width
   var bias: u64 = 0, field_tops: u64 = 0, used = u64.max_value(), radix: u64 = 1
   for index, base in bases {
+    invariant index * width <= max_place_bits and radix <= 1 << (index * width)
     invariant radix == product(bases, index) and has_fields(bias, field_tops, width, bases, index)
     invariant above(bias, index * width) == 0 and above(field_tops, index * width) == 0
 
     proof {
       field_position(index, bases.size, width)
       top_bit(index * width, width)
+      product_grows(radix, base, 1 << (index * width), 1 << width)
+      shift_of_sum(index * width, width)
       setting_field(bias, (u64(1) << width) - u64(base), index, width)
       setting_field(field_tops, u64(1) << (width - 1), index, width)
     }
@@ -178,7 +184,10 @@ pub fn lay_out(bases: [Base]) -> List<Layout> {
   var layouts = List<Layout>(), start = 0, width = 1
   for index, base in bases {
     invariant 0 <= start <= index and is_started(layouts, bases, start)
+    invariant 1 <= width and width * (index - start) <= max_place_bits
+    invariant every at in start..index { width_for(bases[at]) <= width }
 
+    proof bases_fit(bases[start..index], width)
     width = max(width, width_for(base))
     if width * (index + 1 - start) > max_place_bits {
       layout = Layout(bases[start..index], :padding)
@@ -188,6 +197,7 @@ pub fn lay_out(bases: [Base]) -> List<Layout> {
     }
   }
 
+  proof bases_fit(bases[start..], width)
   last = Layout(bases[start..], :largest_unit)
   proof next_layout(layouts, bases, start, last)
   layouts.push(last)
@@ -234,8 +244,13 @@ pub fn Layout.worth(self, word: u64) -> u64 {
   var count = word >> @place_bits
   for index, base in reverse @bases {
     invariant @value_below(word, index) + @weight(index) * count == @value(word)
+    invariant count <= above(word, index * @masks.width)
 
-    proof @moving_a_place(word, index, count)
+    proof {
+      @moving_a_place(word, index, count)
+      @worth_fits(word, index, count)
+    }
+
     count = count * u64(base) + u64(@place(word, index))
   }
 

@@ -96,3 +96,10 @@ proof fn next_layout(layouts: [Layout], bases: [Base], start: Int, layout: Layou
   unfold is_started(layouts + [layout], bases, end)
   unfold is_laid_out(layouts + [layout], bases)
 }
+
+proof fn bases_fit(bases: [Base], width: Int) {
+  require width * bases.size <= max_place_bits, every base in bases { width_for(base) <= width }
+  claim every base in bases { bases.size * width_for(base) <= max_place_bits } by {
+    mul_monotonic(width_for(base), width, bases.size)
+  }
+}

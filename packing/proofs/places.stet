@@ -196,3 +196,20 @@ pub proof fn Layout.capacity_is_above_one(self) {
     scaling_keeps_order(1, @spare_limit() + 1, @radix)
   }
 }
+
+proof fn splitting_off_a_field(word: u64, at: Int, width: Width) {
+  require 0 <= at, at + width <= 63
+  claim word >> at == (word >> (at + width)) * (1 << width) + field(word, at, width)
+}
+
+// No base is above 2^width, so the places from any one up are worth no more than their bits.
+proof fn Layout.worth_fits(self, word: u64, index: Int, higher: Int) {
+  require 0 <= index < @bases.size, 0 <= higher <= above(word, (index + 1) * @masks.width)
+  claim 0 <= higher * @bases[index]
+  claim higher * @bases[index] + @figure(word, index) <= above(word, index * @masks.width)
+
+  @field_is_right(index)
+  @figure_is_field(word, index)
+  splitting_off_a_field(word, index * @masks.width, @masks.width)
+  product_grows(higher, @bases[index], above(word, (index + 1) * @masks.width), 1 << @masks.width)
+}

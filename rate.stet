@@ -55,6 +55,8 @@ pub fn Rate.price(self, quantity: Amount) -> Valuation fails Refusal {
     result.comes_to(quantity.value() * @price_value(), @per_value())
   }
 
+  claim never panics except ["deep recursion"]
+
   @quantity_ladder.check_same(quantity.ladder)
   if @price_short(quantity) is some(valuation) { return valuation }
 

@@ -30,6 +30,7 @@ pub fn Amount.divide(self, shares: Int) -> Shares fails Refusal {
   }
 
   claim if succeeds { result.remainder.value() < shares }
+  claim never panics except ["deep recursion"]
 
   divisor = u64.of(shares) else fail :negative
   if divisor == 0 { fail :zero_divisor }

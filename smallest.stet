@@ -22,6 +22,7 @@ pub fn Amount.to_smallest(self) -> Nat {
 // Returns the amount that's worth this many of the smallest unit.
 pub fn Ladder.from_smallest(self, count: Nat) -> Amount {
   claim identical(result.ladder, self) and result.value() == count.value()
+  claim never panics except ["deep recursion"]
 
   var amount = @zero(), rest = copy count
   for position, layout in @definition.layouts {

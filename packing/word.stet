@@ -90,10 +90,8 @@ pub simd fn Layout.total(self, words: [u64]) -> (u64, u64) {
 }
 
 fn Layout.add_each(self, start: u64, words: [u64]) -> (u64, u64) {
-  claim result.1 <= words.size
-
   proved require @allows(start), @allows_all(words)
-  claim @allows(result.0)
+  claim @allows(result.0) and result.1 <= words.size
   claim @value(result.0) + @capacity() * result.1 == @value(start) + @total_value(words)
 
   var total = start, carries: u64 = 0

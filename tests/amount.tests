@@ -25,11 +25,20 @@ test "places that don't fit the ladder are refused" {
   expect lsd(0, 0, -1) fails :place_out_of_range("d", -1)
   expect lsd(-1, 0, 0) fails :place_out_of_range("£", -1)
   expect sterling().amount([4, 6]) fails :wrong_place_count(3, 2)
+  expect sterling().amount([1, 4, 6, 0]) fails :wrong_place_count(3, 4)
   expect sterling().amount([]) fails :wrong_place_count(3, 0)
 }
 
 test "equal figures on different ladders are different amounts" {
   expect lsd(1, 2, 3) == lsd(1, 2, 3) and lsd(1, 2, 3) != scots().amount([1, 2, 3])
+}
+
+test "an amount on any ladder prints each figure beside its own symbol" (seed: Int) {
+  var rng = random.new(seed)
+  ladder = any_ladder(edit rng)
+  places = any_places(edit rng, ladder)
+  parts = List<Text>.filled_by(places.size, unit => "{places[unit]}{ladder.symbols()[unit]}")
+  expect "{ladder.amount(places)}" == parts.join(" ")
 }
 
 test "the places that go in come out" {

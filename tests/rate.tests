@@ -15,6 +15,12 @@ test "7lb at £1 5s 0d a hundredweight leaves three farthings" {
   expect amount == lsd(0, 1, 6) and "{remainder}" == "3/4"
 }
 
+test "a remainder too long for a word prints in lowest terms" {
+  per = weight().from_smallest(nat(9).shl(64))
+  remainder = Rate(lsd(0, 0, 6), per).price(weight().of(5, "lb")).remainder
+  expect "{remainder}" == "5/27670116110564327424"
+}
+
 test "a rate can be a discount, or nothing at all" {
   expect Rate(lsd(0, 1, 0), lsd(1, 0, 0)).price(lsd(4, 10, 0)).amount == lsd(0, 4, 6)
   expect Rate(lsd(0, 0, 0), lsd(1, 0, 0)).price(lsd(4, 10, 0)).amount.is_zero()

@@ -43,6 +43,29 @@ test "each carry is printed under the unit that it goes into" {
   ]
 }
 
+fn figures_line(amount: Amount) -> Text {
+  (["{amount.largest_place()}"] + amount.smaller_places().map(figure => "{figure}")).join(" ")
+}
+
+test "the table for any sum has each row, carry and column sum in its place" (seed: Int) {
+  var rng = random.new(seed)
+  ladder = any_ladder(edit rng)
+  rows = List<Amount>.filled_by(rng.below(12), _ => any_amount(edit rng, ladder))
+  working = ladder.working(rows)
+
+  var carried = "carried", comes_to = "comes to {working.total.largest_place()}"
+  for symbol in ladder.symbols()[1..] {
+    step = working.steps.first_where(step => step.symbol == symbol) else panic("it has a step")
+    carried.add(" {step.carried_out}")
+    comes_to.add(" {step.sum}")
+  }
+
+  var expected: List<Text> = [ladder.symbols().join(" ")]
+  for row in rows { expected.push(figures_line(row)) }
+  expected.extend([carried, comes_to, "total {figures_line(working.total)}"])
+  expect "{working}".lines().map(line => line.words().list().join(" ")) == expected
+}
+
 test "a sum of no rows, on a ladder of one unit" {
   working = Ladder("books", "vols", []).working([])
   expect "{working}".lines() == ["          vols", "carried", "comes to     0", "total        0"]

@@ -189,6 +189,7 @@ pub fn lay_out(bases: [Base]) -> List<Layout> {
     width = max(width, width_for(base))
     if width * (index + 1 - start) > max_place_bits {
       layout = Layout(bases[start..index], :padding)
+      prove start < index by { cases start == index }
       proof next_layout(layouts, bases, start, layout)
       layouts.push(layout)
       (start, width) = (index, width_for(base))

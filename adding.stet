@@ -23,18 +23,13 @@ pub fn Amount.add(edit self, other: Amount) fails Refusal {
   @ladder.check_same(other.ladder)
   proof {
     @ladder.allows_high(@low, @high)
-    @ladder.allows_high(other.low, other.high)
     @ladder.low_and_high(@low, @high)
     @ladder.low_and_high(other.low, other.high)
     @ladder.layout_at(0).sum_is_exact(@low, other.low, 0)
   }
 
   (low, carry) = @ladder.masks_at(0).add(@low, other.low, 0)
-  proof {
-    @ladder.allows_joined(low, @high)
-    @ladder.low_and_high(low, @high)
-  }
-
+  proof @ladder.low_and_high(low, @high)
   @low = low
   if carry != 0 or not other.high.is_empty() { @add_high(other.high, carry) }
 }
@@ -54,7 +49,6 @@ fn Amount.add_high(edit self, others: [u64], carry_in: u64) {
   }
 
   for index, edit sum in high {
-    invariant @ladder.allows([@low] + high) and carry <= 1
     invariant if index < size { high[size - 1] == 0 } else { carry == 0 }
     invariant @ladder.value([@low] + high) + @ladder.weight(index + 1) * carry
       == (old self).value()
@@ -91,19 +85,13 @@ pub fn Amount.minus(self, other: Amount) -> Amount fails Refusal {
 
   if @compare(other) < 0 { fail :negative }
   proof {
-    @ladder.allows_high(@low, @high)
-    @ladder.allows_high(other.low, other.high)
     @ladder.low_and_high(@low, @high)
     @ladder.low_and_high(other.low, other.high)
     @ladder.layout_at(0).difference_is_exact(@low, other.low, 0)
   }
 
   var (low, borrow) = @ladder.masks_at(0).subtract(@low, other.low, 0)
-  proof {
-    @ladder.allows_joined(low, @high)
-    @ladder.low_and_high(low, @high)
-  }
-
+  proof @ladder.low_and_high(low, @high)
   var high = copy @high
   for index, edit difference in high {
     invariant @ladder.allows([low] + high) and borrow <= 1
@@ -138,7 +126,6 @@ pub fn Amount.compare(self, other: Amount) -> Int fails Refusal {
   proof {
     count = max(@words().size, other.words().size)
     @ladder.value_is_below(@words(), count)
-    @ladder.value_is_below(other.words(), count)
   }
 
   // Larger units have higher bits, so the words are in the same order as the amounts.

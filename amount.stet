@@ -15,11 +15,7 @@ Amount is Equal
 pub fn Ladder.zero(self) -> Amount {
   claim identical(result.ladder, self) and result.value() == 0
 
-  proof {
-    @layout_at(0).zero_is_worth_nothing()
-    @one_word(0)
-  }
-
+  proof @layout_at(0).zero_is_worth_nothing()
   Amount { ladder: self, low: 0, high: [] }
 }
 
@@ -46,7 +42,6 @@ pub fn Ladder.amount(self, places: [Int]) -> Amount fails Refusal {
   proof @layout_is(0)
   for position, layout in layouts {
     invariant identical(amount.ladder, self) and unit == @base_index(position, 0) + 1
-    invariant is_zero_from(amount.words(), position)
     invariant amount.value() + @lowest_unit(position) * @worth(places[..unit + 1]) == @worth(places)
     invariant position == 0
       or @layout_at(position - 1).spare(word_in(amount.words(), position - 1)) == 0
@@ -54,11 +49,9 @@ pub fn Ladder.amount(self, places: [Int]) -> Amount fails Refusal {
     proof {
       @layout_is(position)
       @lowest_unit_is_weight(position)
-      layout.value_from_parts(0)
     }
 
     for index in 0..layout.bases.size {
-      invariant identical(amount.ladder, self) and unit == @base_index(position, index) + 1
       invariant is_zero_from(amount.words(), position + 1)
       invariant layout.is_clear_from(word_in(amount.words(), position), index)
       invariant amount.value()
@@ -77,7 +70,6 @@ pub fn Ladder.amount(self, places: [Int]) -> Amount fails Refusal {
     }
   }
 
-  prove big.limbs_value([u64(places[0])]) == places[0]
   amount.set_largest([u64(places[0])])
   amount
 }
@@ -104,7 +96,6 @@ pub fn Amount.largest_place(self) -> Nat {
   proof {
     @ladder.layout_is(first)
     @largest_is_figure()
-    unfold @largest()
   }
 
   prove words == words_from(@words(), first)
@@ -118,11 +109,7 @@ pub fn Amount.smaller_places(self) -> List<Int> {
   claim every index, figure in result { figure == @figure(index + 1) }
   claim @ladder.worth([@largest()] + result) == @value()
 
-  proof {
-    @value_from_largest()
-    @ladder.layout_is(0)
-  }
-
+  proof @value_from_largest()
   var places = List<Int>()
   for position, layout in reverse @ladder.definition.layouts {
     invariant places.size == @ladder.base_index(position, 0) + 1 and @ladder.are_below_bases(places)
@@ -130,17 +117,12 @@ pub fn Amount.smaller_places(self) -> List<Int> {
     invariant @ladder.joined(@words(), position, @ladder.worth([@largest()] + places)) == @value()
 
     spec bits = word_in(@words(), position)
-    proof {
-      @ladder.layout_is(position)
-      layout.value_from_parts(bits)
-    }
-
+    proof @ladder.layout_is(position)
     for index in reverse 0..layout.bases.size {
       spec higher = @ladder.worth([@largest()] + places)
 
       invariant places.size == @ladder.base_index(position, index) + 1
       invariant @ladder.are_below_bases(places)
-      invariant every at, figure in places { figure == @figure(at + 1) }
       invariant @ladder.joined(
         @words(),
         position,

@@ -59,7 +59,6 @@ pub fn Column.push(edit self, amount: Amount) fails Refusal {
     @highs.push(HighWords { row: @lows.size, words: amount.high })
   }
 
-  prove @highs[..(old @highs).size] == old @highs
   @lows.push(amount.low)
 }
 
@@ -72,12 +71,7 @@ pub fn Column.get(self, row: Int) -> Amount? {
 
   low = try @lows.get(row)
   high = @highs_between(row, row + 1).first()?.words else []
-  proof {
-    @ladder.layout_at(0).zero_is_worth_nothing()
-    @ladder.allows_joined(low, high)
-    @ladder.low_and_high(low, high)
-  }
-
+  proof @ladder.low_and_high(low, high)
   Amount { ladder: @ladder, low, high }
 }
 
@@ -108,8 +102,6 @@ pub fn Column.subtotal(self, start: Int, end: Int) -> Amount {
     one_carry = Nat.from_u64(layout.radix).shl(layout.spare_limit().bit_width())
     carried = @ladder.from_smallest(one_carry.mul(Nat.from_u64(carries)))
     proof {
-      @ladder.allows_high(carried.low, carried.high)
-      @ladder.allows_joined(low, carried.high)
       carried.carries_are_all_high(carries)
       @ladder.low_and_high(low, carried.high)
     }
@@ -119,7 +111,6 @@ pub fn Column.subtotal(self, start: Int, end: Int) -> Amount {
 
   highs = @highs_between(start, end)
   for index, high in highs {
-    invariant identical(total.ladder, @ladder)
     invariant total.value()
       == layout.total_value(@lows[start..end]) + @ladder.all_highs_value(highs[..index])
 
@@ -137,7 +128,5 @@ fn Column.highs_between(self, start: Int, end: Int) -> [HighWords] {
 
   first = @highs.partition_point(high => high.row < start)
   past = @highs.partition_point(high => high.row < end)
-  proof @ladder.highs_in_rows(@highs, start, end, first, past)
-  prove if past > first + 1 { @highs[first].row < @highs[first + 1].row }
   @highs[first..past]
 }

@@ -60,12 +60,9 @@ pub fn Ladder.new(name: Str, largest: Str, smaller: [(Str, Int)]) -> Ladder fail
   var identity = "{name.size}:{name}{largest.size}:{largest}"
   for index, (symbol, base) in smaller {
     invariant symbols.size == index + 1 and bases.size == index
-    invariant symbols[0] == largest
     invariant every at in 0..index {
       symbols[at + 1] == smaller[at].0 and bases[at] == smaller[at].1
     }
-
-    invariant identity.bytes == identity_of(name, symbols, bases)
 
     spec (symbols_before, bases_before) = (symbols, bases)
     symbols.push(symbol)
@@ -74,7 +71,6 @@ pub fn Ladder.new(name: Str, largest: Str, smaller: [(Str, Int)]) -> Ladder fail
     proof identity_grows(name, symbols_before, bases_before, symbol, base)
   }
 
-  prove symbols == [largest] + smaller.map(((symbol, _)) => symbol)
   check_symbols(symbols)
   layouts = word.lay_out(bases.reversed())
   Ladder { definition: Frozen.of(Definition { name, symbols, bases, identity, layouts }) }
@@ -90,7 +86,6 @@ fn check_symbols(symbols: [Text]) fails LadderError {
 
   var seen = Set<Text>()
   for index, symbol in symbols {
-    invariant are_good_symbols(symbols[..index])
     invariant every text: Text { seen.has(text) == symbols[..index].has(text) }
 
     if symbol.is_blank() { fail :blank_symbol }
@@ -126,6 +121,5 @@ fn Ladder.check_same(self, other: Ladder) fails Refusal {
 fn Ladder.masks_at(self, position: Size) -> Masks {
   claim result == @layout_at(position).masks
 
-  proof @layout_is(position)
   @definition.layouts.get(position)?.masks else word.binary
 }

@@ -9,6 +9,8 @@ pub module
 must only panic explicitly
 
 part ladder, amount, smallest, adding, scaling, rate, conversion, column, working
+
+// These are only for the claims, and aren't built.
 part meaning, proofs/identity, proofs/words, proofs/reading, proofs/making, proofs/order
 part proofs/adding, proofs/column, proofs/figures, proofs/working
 

@@ -81,7 +81,6 @@ fn Rate.price_short(self, quantity: Amount) -> Valuation? {
   high = count.mul_high(numerator)
   if high >= denominator { return none }
 
-  proof big.word_product_splits(count, numerator)
   (quotient, remainder) = high.div_wide(count *% numerator, denominator)
   Valuation {
     amount: @price_ladder.from_short_count(quotient),

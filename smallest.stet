@@ -42,7 +42,6 @@ pub fn Ladder.from_smallest(self, count: Nat) -> Amount {
     rest = division.quotient
   }
 
-  proof @layout_is(0)
   amount.set_largest(rest.limbs)
   amount
 }
@@ -69,11 +68,7 @@ pub fn Ladder.of(self, count: Int, symbol: Str) -> Amount fails Refusal {
 fn Amount.short_count(self) -> u64? {
   claim if result is some(count) { count == @value() }
 
-  proof {
-    @ladder.layout_is(0)
-    @ladder.one_word(@low)
-  }
-
+  proof @ladder.one_word(@low)
   if @high.is_empty() { @ladder.definition.layouts[0].worth(@low) } else { none }
 }
 
@@ -85,7 +80,6 @@ fn Ladder.from_short_count(self, count: u64) -> Amount {
   (fields, rest) = layout.spread(count)
   if rest > layout.spare_limit() { return @from_smallest(Nat.from_u64(count)) }
   proof {
-    @layout_is(0)
     layout.setting_spare(fields, rest)
     @one_word(fields | (rest <<% layout.place_bits))
   }

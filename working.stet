@@ -89,7 +89,6 @@ fn Ladder.work_steps(self, rows: [Amount], total: ProofOnly<Amount>) -> List<Ste
 
   symbols = @symbols()
   var steps = List<Step>(), carry = 0
-  proof @layout_is(0)
   for position, layout in @definition.layouts {
     invariant @definition.bases.size - steps.size == @base_index(position, 0) + 1
     invariant @is_worked_so_far(rows, total, steps) and carry == last_carry(steps)
@@ -101,7 +100,6 @@ fn Ladder.work_steps(self, rows: [Amount], total: ProofOnly<Amount>) -> List<Ste
 
       invariant @definition.bases.size - steps.size == unit
       invariant @is_worked_so_far(rows, total, steps) and carry == last_carry(steps)
-      invariant 0 <= carry <= Size.max_items()
 
       proof @base_is(position, index)
       var figures: i128 = 0
@@ -112,7 +110,6 @@ fn Ladder.work_steps(self, rows: [Amount], total: ProofOnly<Amount>) -> List<Ste
         figures += layout.place(row.word_at(position), index)
       }
 
-      proof mul_monotonic(rows.size, Size.max_items(), base - 1)
       step = work_step(symbols[symbols.size - 1 - steps.size], base, figures, carry)
       proof @taking_a_step(rows, total, steps, step)
       carry = step.carried_out
@@ -165,9 +162,6 @@ pub fn Working.check(self, written: Amount) -> Verdict fails Refusal {
   figures = by.smaller_places()
   first_wrong = figures.find_last_where(value => value != 0)
   unit = if first_wrong is some(index) { index + 1 } else { 0 }
-  prove every smaller in unit + 1..by.ladder.symbols().size { by.figure(smaller) == 0 } by {
-    prove figures[smaller - 1] == 0
-  }
 
   proof if order < 0 {
     adding_zeros(@total, by, written, unit)

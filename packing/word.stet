@@ -69,9 +69,8 @@ pub simd fn Layout.total(self, words: [u64]) -> (u64, u64) {
   masks = @masks
   var sums = [u64(0); lanes], carry_counts = [u64(0); lanes], at: Size = 0
   while at + lanes <= words.size {
-    invariant at <= words.size and @is_partial_total(sums, carry_counts, words[..at])
-
     for lane in 0..lanes {
+      // The lanes and their carries come to the total of the words so far.
       invariant @is_partial_total(sums, carry_counts, words[..at + lane])
 
       (sum, carry) = masks.add(sums[lane], words[at + lane], 0)
@@ -85,7 +84,6 @@ pub simd fn Layout.total(self, words: [u64]) -> (u64, u64) {
 
   (of_lanes, lane_carries) = @add_each(0, sums)
   (total, last_carries) = @add_each(of_lanes, words[at..])
-  prove @total_value(words) == @total_value(words[..at]) + @total_value(words[at..])
   (total, carry_counts.sum() + lane_carries + last_carries)
 }
 
@@ -95,10 +93,7 @@ fn Layout.add_each(self, start: u64, words: [u64]) -> (u64, u64) {
   claim @value(result.0) + @capacity() * result.1 == @value(start) + @total_value(words)
 
   var total = start, carries: u64 = 0
-  for index, word in words {
-    invariant @allows(total)
-    invariant @value(total) + @capacity() * carries == @value(start) + @total_value(words[..index])
-
+  for word in words {
     proof @sum_is_exact(total, word, 0)
     (sum, carry) = @masks.add(total, word, 0)
     total = sum
@@ -150,10 +145,8 @@ fn Layout.new(bases: [Base], spare: Spare) -> Layout {
     invariant above(bias, index * width) == 0 and above(field_tops, index * width) == 0
 
     proof {
-      field_position(index, bases.size, width)
       top_bit(index * width, width)
       product_grows(radix, base, 1 << (index * width), 1 << width)
-      shift_of_sum(index * width, width)
       setting_field(bias, (u64(1) << width) - u64(base), index, width)
       setting_field(field_tops, u64(1) << (width - 1), index, width)
     }
@@ -185,20 +178,18 @@ pub fn lay_out(bases: [Base]) -> List<Layout> {
     invariant 1 <= width and width * (index - start) <= max_place_bits
     invariant every at in start..index { width_for(bases[at]) <= width }
 
-    proof bases_fit(bases[start..index], width)
     width = max(width, width_for(base))
     if width * (index + 1 - start) > max_place_bits {
       layout = Layout(bases[start..index], :padding)
-      prove start < index by { cases start == index }
-      proof next_layout(layouts, bases, start, layout)
+
+      // Any one place fits in a word, so no word is left empty.
+      prove start < index
       layouts.push(layout)
       (start, width) = (index, width_for(base))
     }
   }
 
-  proof bases_fit(bases[start..], width)
   last = Layout(bases[start..], :largest_unit)
-  proof next_layout(layouts, bases, start, last)
   layouts.push(last)
   layouts
 }
@@ -208,11 +199,7 @@ pub fn Layout.place(self, word: u64, index: Int) -> Int {
   require 0 <= index < @bases.size
   claim result == @figure(word, index)
 
-  proof {
-    @field_is_right(index)
-    @figure_is_field(word, index)
-  }
-
+  proof @figure_is_field(word, index)
   Int((word >> (index * @masks.width)) & ((u64(1) << @masks.width) - 1))
 }
 
@@ -239,10 +226,11 @@ pub fn Layout.spare_limit(self) -> u64 { @masks.used >> @place_bits }
 pub fn Layout.worth(self, word: u64) -> u64 {
   claim result == @value(word)
 
-  proof @value_from_parts(word)
   var count = word >> @place_bits
   for index, base in reverse @bases {
     invariant @value_below(word, index) + @weight(index) * count == @value(word)
+
+    // This is why the count can't overflow.
     invariant count <= above(word, index * @masks.width)
 
     proof {
@@ -264,12 +252,9 @@ pub fn Layout.spread(self, count: u64) -> (u64, u64) {
   proof @zero_is_worth_nothing()
   var word: u64 = 0, rest = count
   for index, base in @bases {
-    invariant @allows(word) and @is_clear_from(word, index)
     invariant @value(word) + @weight(index) * rest == count
 
     proof @setting_place(word, rest % u64(base), index)
-    prove @weight(index) * rest
-      == @weight(index) * (rest % u64(base)) + @weight(index + 1) * (rest / u64(base))
     word |= (rest % u64(base)) <<% (index * @masks.width)
     rest /= u64(base)
   }

@@ -1,15 +1,6 @@
 // Shows that carrying from word to word loses nothing.
 part of mixedunits
 
-// Words of zero at the end are worth nothing.
-proof fn Ladder.value_below_same(self, words: [u64], others: [u64], count: Int) {
-  require 0 <= count,
-    every position in 0..count { word_in(words, position) == word_in(others, position) }
-  claim @value_below(words, count) == @value_below(others, count)
-
-  if count > 0 { @value_below_same(words, others, count - 1) }
-}
-
 proof fn Ladder.zeros_change_nothing(self, low: u64, short: [u64], long: [u64]) {
   require short.is_prefix_of(long), is_zero_from(long, short.size)
   claim @allows([low] + short) == @allows([low] + long)
@@ -17,15 +8,10 @@ proof fn Ladder.zeros_change_nothing(self, low: u64, short: [u64], long: [u64]) 
 
   prove every position in 0..long.size + 1 {
     word_in([low] + short, position) == word_in([low] + long, position)
-  } by {
-    if position > short.size { prove word_in(long, position - 1) == 0 }
   }
 
   if @allows([low] + short) { @allows_same([low] + short, [low] + long) }
-  if @allows([low] + long) { @allows_same([low] + long, [low] + short) }
-  @value_below_same([low] + short, [low] + long, long.size + 1)
   @value_is_below([low] + short, long.size + 1)
-  @value_is_below([low] + long, long.size + 1)
 }
 
 // What the words after the low one are worth.
@@ -38,7 +24,6 @@ proof fn Ladder.low_and_high(self, low: u64, high: [u64]) {
   claim @weight(1) == @layout_at(0).capacity()
 
   @layout_at(0).zero_is_worth_nothing()
-  @one_word(0)
   @value_replaced([0] + high, [low] + high, 0, low)
 }
 
@@ -49,7 +34,6 @@ proof fn Ladder.storing_a_word(self, low: u64, high: [u64], index: Int, bits: u6
   claim @allows(after)
   claim @value(after) == @value([low] + high) + @gain(index + 1, high[index], bits)
 
-  @allows_replaced([low] + high, after, index + 1, bits)
   @value_replaced([low] + high, after, index + 1, bits)
 }
 
@@ -67,24 +51,15 @@ proof fn Ladder.adding_a_word(self, low: u64, high: [u64], others: [u64], index:
   claim if high[index] == 0 and other == 0 { carry_out == 0 }
 
   @allows_word([low] + high, index + 1)
-  @allows_word(others, index + 1)
   layout.sum_is_exact(high[index], other, carry)
   @storing_a_word(low, high, index, sum)
   @has_room_for_a_carry(index + 1)
   layout.zero_is_worth_nothing()
-  multiply_both_sides(
-    layout.value(sum) + layout.capacity() * carry_out,
-    layout.value(high[index]) + layout.value(other) + carry,
-    @weight(index + 1),
-  )
 }
 
 proof fn Ladder.has_room_for_a_carry(self, position: Int) {
   require position >= 0
   claim @layout_at(position).capacity() >= 2
-
-  @layout_is(position)
-  @layout_at(position).capacity_is_above_one()
 }
 
 proof fn Ladder.subtracting_a_word(
@@ -107,14 +82,8 @@ proof fn Ladder.subtracting_a_word(
     == @value([low] + high) - @weight(index + 1) * borrow + @value_below(others, index + 1)
 
   @allows_word([low] + high, index + 1)
-  @allows_word(others, index + 1)
   layout.difference_is_exact(high[index], other, borrow)
   @storing_a_word(low, high, index, difference)
-  multiply_both_sides(
-    layout.value(high[index]) + layout.capacity() * borrow_out,
-    layout.value(difference) + layout.value(other) + borrow,
-    @weight(index + 1),
-  )
 }
 
 // The words from `start` up are either worth nothing, or at least 1 in the lowest of them.
@@ -124,11 +93,7 @@ proof fn Ladder.higher_words_outweigh(self, words: [u64], start: Int, end: Int) 
   claim @value_below(words, end) == @value_below(words, start)
     or @value_below(words, end) >= @weight(start)
 
-  if start < end {
-    @higher_words_outweigh(words, start, end - 1)
-    scaling_keeps_order(1, @layout_at(end - 1).capacity(), @weight(end - 1))
-    scaling_keeps_order(0, @layout_at(end - 1).value(word_in(words, end - 1)), @weight(end - 1))
-  }
+  if start < end { @higher_words_outweigh(words, start, end - 1) }
 }
 
 proof fn Ladder.smaller_is_no_longer(self, words: [u64], others: [u64]) {
@@ -138,6 +103,5 @@ proof fn Ladder.smaller_is_no_longer(self, words: [u64], others: [u64]) {
 
   @value_is_below(words, words.size)
   @value_is_below_weight(words, words.size)
-  @value_is_below(others, max(words.size, others.size))
   @higher_words_outweigh(others, words.size, max(words.size, others.size))
 }

@@ -36,11 +36,6 @@ proof fn Ladder.highs_in_rows(
   if not highs.is_empty() {
     last = highs.size - 1
     @highs_in_rows(highs[..last], start, end, min(first, last), min(past, last))
-    prove highs[..last][min(first, last)..min(past, last)]
-      == highs[min(first, last)..min(past, last)]
-    if first <= last < past {
-      prove highs[first..past] == highs[first..last] + [highs[last]]
-    }
   }
 }
 
@@ -52,10 +47,6 @@ proof fn Column.rows_add_up(self, start: Int, end: Int) {
   if start < end {
     @rows_add_up(start, end - 1)
     @ladder.highs_split(@highs, start, end - 1, end)
-    prove @lows[start..end] == @lows[start..end - 1] + [@lows[end - 1]]
-    prove @value_between(start, end) == @value_between(start, end - 1) + @row_value(end - 1)
-  } else {
-    @ladder.highs_in_rows(@highs, start, end, 0, 0)
   }
 }
 
@@ -67,16 +58,7 @@ proof fn Ladder.high_words_are_carries(self, high: [u64], count: Int) {
   claim @weight(count) % carry == 0 and @value_below([0] + high, count) % carry == 0
 
   @low_and_high(0, high)
-  if count > 1 {
-    @high_words_are_carries(high, count - 1)
-    layout = @layout_at(count - 1)
-    digit = layout.value(word_in([0] + high, count - 1))
-    (weight, below) = (@weight(count - 1) / carry, @value_below([0] + high, count - 1) / carry)
-    multiply_both_sides(@weight(count - 1), weight * carry, layout.capacity())
-    multiply_both_sides(@weight(count - 1), weight * carry, digit)
-    quotient_bound(@weight(count), carry, weight * layout.capacity())
-    quotient_bound(@value_below([0] + high, count), carry, below + weight * digit)
-  }
+  if count > 1 { @high_words_are_carries(high, count - 1) }
 }
 
 proof fn Amount.carries_are_all_high(self, carries: Int) {
@@ -91,7 +73,6 @@ proof fn Amount.carries_are_all_high(self, carries: Int) {
   layout.value_is_below_capacity(@low)
   @ladder.high_words_are_carries(@high, @high.size + 1)
   @ladder.value_is_below([0] + @high, @high.size + 1)
-  scaling_keeps_order(@ladder.high_value(@high) / layout.capacity(), carries, layout.capacity())
 }
 
 proof fn Ladder.one_carry(self) {
@@ -99,12 +80,8 @@ proof fn Ladder.one_carry(self) {
   claim layout.radix * big.power(2, layout.spare_limit().bit_width()) == layout.capacity()
 
   @layout_is(0)
-  layout.value_from_parts(0)
   width = layout.spare_limit().bit_width()
-  prove width == if layout.is_padded() { 0 } else { 64 - layout.place_bits } by {
-    cases layout.place_bits
-  }
 
-  prove 1 << width == layout.spare_limit() + 1 by { cases layout.place_bits }
+  prove 1 << width == layout.spare_limit() + 1
   big.power_of_two_is_shift(width)
 }

@@ -25,10 +25,7 @@ proof fn Amount.units_in_a_word(self, position: Int, index: Int) {
   claim layout.value_below(bits, index) + layout.weight(index) * @units_from(position, index)
     == @units_from(position, 0)
 
-  if index > 0 {
-    @units_in_a_word(position, index - 1)
-    layout.moving_a_place(bits, index - 1, @units_from(position, index))
-  }
+  if index > 0 { @units_in_a_word(position, index - 1) }
 }
 
 proof fn Amount.units_make_the_value(self, position: Int) {
@@ -39,8 +36,6 @@ proof fn Amount.units_make_the_value(self, position: Int) {
     layout = @ladder.layout_at(position - 1)
     @units_make_the_value(position - 1)
     @units_in_a_word(position - 1, layout.bases.size)
-    layout.value_from_parts(0)
-    prove @units_from(position - 1, layout.bases.size) == @units_from(position, 0)
   }
 }
 
@@ -52,14 +47,6 @@ proof fn Amount.dividing_out_a_place(self, unit: Int) {
   claim @count_of(unit) == @count_of(unit - 1) * base + @figure(unit)
 
   big.division_by_product(@value(), @ladder.unit_worth(unit), base)
-  unfold @count_of(unit)
-  unfold @count_of(unit - 1)
-}
-
-proof fn Amount.count_of_smallest(self) {
-  claim @count_of(@ladder.definition.bases.size) == @value()
-
-  unfold @count_of(@ladder.definition.bases.size)
 }
 
 proof fn Amount.units_are_counts(self, position: Int, index: Int) {
@@ -68,13 +55,11 @@ proof fn Amount.units_are_counts(self, position: Int, index: Int) {
   decreases (position, index)
   claim @units_from(position, index) == @count_of(@ladder.base_index(position, index) + 1)
 
-  @ladder.layout_is(position)
   if index > 0 {
     layout = @ladder.layout_at(position)
     @units_are_counts(position, index - 1)
     @ladder.base_is(position, index - 1)
     @ladder.allows_word(@words(), position)
-    layout.figure_is_below_base(word_in(@words(), position), index - 1)
     @dividing_out_a_place(@ladder.base_index(position, index - 1) + 1)
     index_splits(
       @units_from(position, index),
@@ -82,12 +67,10 @@ proof fn Amount.units_are_counts(self, position: Int, index: Int) {
       layout.bases[index - 1],
     )
   } else if position > 0 {
-    @ladder.layout_is(position - 1)
     @units_are_counts(position - 1, @ladder.layout_at(position - 1).bases.size)
   } else {
     @value_from_largest()
     @units_make_the_value(@ladder.last_layout() + 1)
-    @count_of_smallest()
   }
 }
 
@@ -101,14 +84,11 @@ proof fn Amount.figure_is_in_word(self, position: Int, index: Int) {
 
   @units_are_counts(position, index)
   @units_are_counts(position, index + 1)
-  @ladder.base_is(position, index)
   @dividing_out_a_place(@ladder.base_index(position, index) + 1)
 }
 
 proof fn Amount.largest_is_figure(self) {
   claim @largest() == @figure(0)
 
-  @ladder.layout_is(0)
-  @value_from_largest()
   @units_are_counts(@ladder.last_layout() + 1, 0)
 }

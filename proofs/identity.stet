@@ -18,11 +18,7 @@ proof fn units_identity_grows(symbols: [Text], bases: [Base], symbol: Text, base
   claim units_identity(symbols + [symbol], bases + [base])
     == units_identity(symbols, bases) + unit_identity(symbol, base)
 
-  if not symbols.is_empty() {
-    units_identity_grows(symbols[1..], bases[1..], symbol, base)
-    prove (symbols + [symbol])[1..] == symbols[1..] + [symbol]
-    prove (bases + [base])[1..] == bases[1..] + [base]
-  }
+  if not symbols.is_empty() { units_identity_grows(symbols[1..], bases[1..], symbol, base) }
 }
 
 proof fn identity_grows(name: Str, symbols: [Text], bases: [Base], symbol: Text, base: Base) {
@@ -31,22 +27,14 @@ proof fn identity_grows(name: Str, symbols: [Text], bases: [Base], symbol: Text,
     == identity_of(name, symbols, bases) + unit_identity(symbol, base)
 
   units_identity_grows(symbols[1..], bases, symbol, base)
-  prove (symbols + [symbol])[1..] == symbols[1..] + [symbol]
 }
 
 proof fn text_is_read_first(a: [u8], after_a: [u8], b: [u8], after_b: [u8]) {
   require sized_text(a) + after_a == sized_text(b) + after_b
   claim a == b and after_a == after_b
 
+  // A text that starts with its size can end in only one place.
   sized_apart(a, after_a, b, after_b)
-}
-
-proof fn base_is_read_first(a: Base, after_a: [u8], b: Base, after_b: [u8]) {
-  require decimal(a) + "," + after_a == decimal(b) + "," + after_b
-  claim a == b and after_a == after_b
-
-  number_reads_back_at(decimal(a) + "," + after_a, 0, a)
-  number_reads_back_at(decimal(b) + "," + after_b, 0, b)
 }
 
 proof fn units_are_unique(
@@ -68,7 +56,6 @@ proof fn units_are_unique(
       other_symbols[0],
       decimal(other_bases[0]) + "," + other_rest,
     )
-    base_is_read_first(bases[0], rest, other_bases[0], other_rest)
     units_are_unique(symbols[1..], bases[1..], other_symbols[1..], other_bases[1..])
   }
 }

@@ -21,7 +21,6 @@ proof fn Ladder.value_below_replaced(
 
   if count > 0 {
     @value_below_replaced(before, after, position, bits, count - 1)
-    prove count - 1 == position or word_in(after, count - 1) == word_in(before, count - 1)
   }
 }
 
@@ -32,7 +31,6 @@ proof fn Ladder.value_replaced(self, before: [u64], after: [u64], position: Int,
   count = max(max(before.size, after.size), position + 1)
   @value_below_replaced(before, after, position, bits, count)
   @value_is_below(before, count)
-  @value_is_below(after, count)
 }
 
 // What a word's lowest unit is worth. Past the last layout, that's the largest unit.
@@ -47,7 +45,6 @@ proof fn Ladder.lowest_unit_is_weight(self, position: Int) {
 
   if position > 0 {
     @lowest_unit_is_weight(position - 1)
-    @layout_is(position - 1)
     @layout_at(position - 1).value_from_parts(0)
   }
 }
@@ -62,10 +59,7 @@ proof fn Ladder.making_a_place(self, places: [Int], unit: Int, position: Int, in
     == @weight(position) * (layout.weight(index) * places[unit])
       + @weight(position) * (layout.weight(index + 1) * @worth(places[..unit]))
 
-  @base_is(position, index)
-  prove places[..unit + 1][..unit] == places[..unit]
   prove @worth(places[..unit + 1]) == @worth(places[..unit]) * layout.bases[index] + places[unit]
-  prove layout.weight(index + 1) == layout.weight(index) * layout.bases[index]
 }
 
 proof fn Ladder.making_a_word(self, position: Int, count: Int) {
@@ -79,7 +73,6 @@ proof fn Ladder.making_a_word(self, position: Int, count: Int) {
 
   @layout_at(position).zero_is_worth_nothing()
   @lowest_unit_is_weight(position)
-  multiply_both_sides(count, count % radix + radix * (count / radix), @weight(position))
 }
 
 // What the lowest bit of a limb of the largest place is worth, if the limb starts in this word.
@@ -100,26 +93,8 @@ proof fn splitting_a_limb(bits: u64, limb: u64, shift: word.PlaceBits) {
   spec room = (u64.max_value() >> shift) + 1
   claim spill(limb, shift) >> shift == 0 by bits
   claim bits | (limb <<% shift) == bits + (1 << shift) * kept by bits
-  claim limb == kept + room * spill(limb, shift) by { cases shift }
-  claim (1 << shift) * room == 1 << 64 by { cases shift }
-}
-
-proof fn limb_algebra(
-  weight: Int,
-  unit: Int,
-  room: Int,
-  next_unit: Int,
-  kept: Int,
-  spilled: Int,
-  higher: Int,
-) {
-  require next_unit * room == 1 << 64
-  claim weight * unit * (kept + room * spilled + (1 << 64) * higher)
-    == weight * (unit * kept)
-      + weight * (unit * room) * spilled
-      + weight * (unit * room) * next_unit * higher
-
-  multiply_both_sides(next_unit * room, 1 << 64, weight * unit * higher)
+  claim limb == kept + room * spill(limb, shift)
+  claim (1 << shift) * room == 1 << 64
 }
 
 proof fn Ladder.placing_a_limb(self, position: Int, bits: u64, limbs: [u64], index: Int) {
@@ -141,7 +116,6 @@ proof fn Ladder.placing_a_limb(self, position: Int, bits: u64, limbs: [u64], ind
   kept = limbs[index] & (u64.max_value() >> shift)
   room = (u64.max_value() >> shift) + 1
   unit = if position == @last_layout() { Int(layout.radix) } else { 1 << shift }
-  @layout_is(0)
   @layout_is(position)
   splitting_a_limb(bits, limbs[index], shift)
   if position == @last_layout() {
@@ -149,7 +123,6 @@ proof fn Ladder.placing_a_limb(self, position: Int, bits: u64, limbs: [u64], ind
     layout.setting_spare(bits, kept)
     layout.value_from_parts(bits)
   } else {
-    @binary_word(position, bits)
     @binary_word(position, after)
   }
 
@@ -161,14 +134,4 @@ proof fn Ladder.placing_a_limb(self, position: Int, bits: u64, limbs: [u64], ind
   prove @weight(position + 1) == @weight(position) * (unit * room)
   prove @gain(position, bits, after) == @weight(position) * (unit * kept)
   prove @gain(position + 1, 0, spilled) == @weight(position) * (unit * room) * spilled
-  prove @limb_unit(position + 1) == @weight(position) * (unit * room) * (1 << shift)
-  limb_algebra(
-    @weight(position),
-    unit,
-    room,
-    1 << shift,
-    kept,
-    spilled,
-    big.limbs_value(words_from(limbs, index + 1)),
-  )
 }

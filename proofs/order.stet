@@ -8,9 +8,7 @@ proof fn Ladder.value_is_below_weight(self, words: [u64], count: Int) {
   if count > 0 {
     (layout, bits) = (@layout_at(count - 1), word_in(words, count - 1))
     @value_is_below_weight(words, count - 1)
-    @allows_word(words, count - 1)
     layout.value_is_below_capacity(bits)
-    scaling_keeps_order(layout.value(bits), layout.capacity(), @weight(count - 1))
   }
 }
 
@@ -28,7 +26,6 @@ proof fn Ladder.higher_word_decides(self, words: [u64], others: [u64], position:
     @allows_word(words, position)
     layout.values_are_in_order(mine, theirs)
     @value_is_below_weight(words, position)
-    scaling_keeps_order(layout.value(mine), layout.value(theirs), @weight(position))
   }
 }
 
@@ -51,14 +48,8 @@ pub proof fn Amount.equals_by_value(self, other: Amount) {
   if @ladder.is_same_as(other.ladder) and @value() == other.value() {
     count = max(@words().size, other.words().size)
     @ladder.value_is_below(@words(), count)
-    @ladder.value_is_below(other.words(), count)
     @ladder.words_are_unique(@words(), other.words(), count)
-    prove word_in(@words(), count - 1) == word_in(other.words(), count - 1)
-    prove @high.size == other.high.size
     prove word_in(@words(), 0) == word_in(other.words(), 0)
-    prove every index in 0..@high.size { @high[index] == other.high[index] } by {
-      prove word_in(@words(), index + 1) == word_in(other.words(), index + 1)
-    }
   }
 }
 
@@ -71,7 +62,6 @@ pub proof fn Ladder.figures_are_unique(self, places: [Int], others: [Int]) {
 
   last = places.size - 1
   if last > 0 {
-    prove places[1..][last - 1] == places[last] and others[1..][last - 1] == others[last]
     scaling_keeps_order(@worth(places[..last]), @worth(others[..last]), @definition.bases[last - 1])
     @figures_are_unique(places[..last], others[..last])
     prove places == places[..last] + [places[last]] and others == others[..last] + [others[last]]

@@ -17,18 +17,13 @@ proof fn Ladder.value_is_below(self, words: [u64], count: Int) {
   require count >= words.size
   claim @value_below(words, count) == @value(words)
 
-  unfold @value(words)
   if count > words.size {
     @value_is_below(words, count - 1)
     @layout_at(count - 1).zero_is_worth_nothing()
   }
 }
 
-proof fn Ladder.one_word(self, low: u64) {
-  claim @value([low]) == @layout_at(0).value(low)
-
-  @value_is_below([low], 1)
-}
+proof fn Ladder.one_word(self, low: u64) { claim @value([low]) == @layout_at(0).value(low) }
 
 proof fn Ladder.joined_is_linear(self, words: [u64], count: Int, higher: Int) {
   require @allows(words), 0 <= count <= @last_layout()
@@ -38,9 +33,6 @@ proof fn Ladder.joined_is_linear(self, words: [u64], count: Int, higher: Int) {
     (layout, bits) = (@layout_at(count - 1), word_in(words, count - 1))
     @layout_is(count - 1)
     @allows_word(words, count - 1)
-    layout.value_from_parts(bits)
-    prove layout.capacity() == layout.radix
-      and layout.value(bits) == layout.value_below(bits, layout.bases.size)
     @joined_is_linear(words, count - 1, layout.value(bits) + layout.capacity() * higher)
   }
 }
@@ -49,8 +41,6 @@ proof fn first_limb(words: [u64], position: Int) {
   require 0 <= position
   claim big.limbs_value(words_from(words, position))
     == word_in(words, position) + (1 << 64) * big.limbs_value(words_from(words, position + 1))
-
-  if position < words.size { prove words[position..][1..] == words[position + 1..] }
 }
 
 // The words after the last layout are a binary number.
@@ -66,12 +56,6 @@ proof fn Ladder.binary_words(self, words: [u64], position: Int) {
   } else {
     @binary_words(words, position + 1)
     @binary_word(position, words[position])
-    first_limb(words, position)
-    multiply_both_sides(
-      big.limbs_value(words_from(words, position)),
-      words[position] + (1 << 64) * big.limbs_value(words_from(words, position + 1)),
-      @weight(position),
-    )
   }
 }
 
@@ -82,10 +66,7 @@ proof fn shifting_limbs(low: u64, higher: Int, shift: word.PlaceBits) {
 
   big.power_of_two_is_shift(shift)
   (unit, room) = (1 << shift, (u64.max_value() >> shift) + 1)
-  prove room * unit == 1 << 64 by { cases shift }
-  multiply_both_sides(room * unit, 1 << 64, higher)
-  prove low == (low >> shift) * unit + low % unit
-  division_is_unique(low + (1 << 64) * higher, unit, (low >> shift) + room * higher, low % unit)
+  prove room * unit == 1 << 64
 }
 
 proof fn Amount.value_from_largest(self) {
@@ -96,22 +77,11 @@ proof fn Amount.value_from_largest(self) {
   (layout, bits) = (@ladder.layout_at(last), word_in(@words(), last))
   higher = big.limbs_value(words_from(@words(), last + 1))
   @ladder.layout_is(0)
-  @ladder.layout_is(last)
   first_limb(@words(), last)
   shifting_limbs(bits, higher, layout.place_bits)
-  prove @largest() == layout.spare(bits) + (layout.spare_limit() + 1) * higher by {
-    unfold @largest()
-  }
+  prove @largest() == layout.spare(bits) + (layout.spare_limit() + 1) * higher
 
   layout.value_from_parts(bits)
-  multiply_both_sides(
-    @largest(),
-    layout.spare(bits) + (layout.spare_limit() + 1) * higher,
-    layout.radix,
-  )
-  multiply_both_sides(layout.capacity(), layout.radix * (layout.spare_limit() + 1), higher)
-  prove layout.value_below(bits, layout.bases.size) + layout.radix * @largest()
-    == layout.value(bits) + layout.capacity() * higher
   @ladder.binary_words(@words(), last + 1)
   @ladder.joined_is_linear(@words(), last, layout.value(bits) + layout.capacity() * higher)
 }
@@ -131,10 +101,7 @@ proof fn Amount.reading_a_place(self, places: [Int], position: Int, index: Int) 
 
   @ladder.base_is(position, index)
   @ladder.allows_word(@words(), position)
-  layout.figure_is_below_base(bits, index)
   higher = @ladder.worth([@largest()] + places)
-  prove ([@largest()] + more)[..places.size + 1] == [@largest()] + places
   prove @ladder.worth([@largest()] + more)
     == higher * layout.bases[index] + layout.figure(bits, index)
-  layout.moving_a_place(bits, index, higher)
 }

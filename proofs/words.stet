@@ -20,38 +20,23 @@ proof fn Ladder.layout_is(self, position: Int) {
   claim if position < layouts.size {
     @base_index(position + 1, 0) == @base_index(position, layouts[position].bases.size)
   }
-
-  unfold @layout_at(position)
-  unfold word.is_laid_out(layouts, @definition.bases.reversed())
 }
 
 proof fn Ladder.base_is(self, position: Int, index: Int) {
   require 0 <= position < @definition.layouts.size, 0 <= index < @layout_at(position).bases.size
   claim 0 <= @base_index(position, index) < @definition.bases.size
   claim @layout_at(position).bases[index] == @definition.bases[@base_index(position, index)]
-
-  @layout_is(position)
-  (layouts, bases) = (@definition.layouts, @definition.bases.reversed())
-  unfold word.is_laid_out(layouts, bases)
-  prove word.has_bases(layouts[position], bases, word.places_before(layouts, position))
 }
 
 proof fn Ladder.binary_word(self, position: Int, bits: u64) {
   require position > @last_layout()
   claim @layout_at(position).allows(bits)
   claim @layout_at(position).value(bits) == bits and @layout_at(position).capacity() == 1 << 64
-
-  @layout_is(0)
-  @layout_is(position)
-  @layout_at(position).value_from_parts(bits)
-  unfold @layout_at(position).allows(bits)
 }
 
 proof fn Ladder.allows_word(self, words: [u64], position: Int) {
   require @allows(words), 0 <= position
   claim @layout_at(position).allows(word_in(words, position))
-
-  @layout_at(position).zero_is_worth_nothing()
 }
 
 // Words of zero can be added at the end, or taken away.
@@ -60,9 +45,7 @@ proof fn Ladder.allows_same(self, words: [u64], others: [u64]) {
     every position in 0..others.size { others[position] == word_in(words, position) }
   claim @allows(others)
 
-  prove every position in 0..others.size { @layout_at(position).allows(others[position]) } by {
-    @allows_word(words, position)
-  }
+  prove every position in 0..others.size { @layout_at(position).allows(others[position]) }
 }
 
 spec fn is_replaced(before: [u64], after: [u64], position: Int, bits: u64) -> Bool {
@@ -77,9 +60,7 @@ proof fn Ladder.allows_replaced(self, before: [u64], after: [u64], position: Int
     is_replaced(before, after, position, bits)
   claim @allows(after)
 
-  prove every other in 0..after.size { @layout_at(other).allows(after[other]) } by {
-    @allows_word(before, other)
-  }
+  prove every other in 0..after.size { @layout_at(other).allows(after[other]) }
 }
 
 spec fn is_zero_from(words: [u64], start: Int) -> Bool {
@@ -89,15 +70,4 @@ spec fn is_zero_from(words: [u64], start: Int) -> Bool {
 proof fn Ladder.allows_high(self, low: u64, high: [u64]) {
   require @allows([low] + high)
   claim @layout_at(0).allows(low) and @allows([0] + high)
-
-  @layout_at(0).zero_is_worth_nothing()
-  @allows_word([low] + high, 0)
-  @allows_replaced([low] + high, [0] + high, 0, 0)
-}
-
-proof fn Ladder.allows_joined(self, low: u64, high: [u64]) {
-  require @layout_at(0).allows(low), @allows([0] + high)
-  claim @allows([low] + high)
-
-  @allows_replaced([0] + high, [low] + high, 0, low)
 }

@@ -11,9 +11,7 @@ proof fn Ladder.counts_of_smallest(self, rows: [Amount]) {
   require @has_all(rows)
   claim sum_of_counts(rows, @definition.bases.size) == rows.sum(row => row.value())
 
-  prove every row in rows { row.count_of(@definition.bases.size) == row.value() } by {
-    row.count_of_smallest()
-  }
+  prove every row in rows { row.count_of(@definition.bases.size) == row.value() }
 }
 
 proof fn Ladder.dividing_out_a_column(self, rows: [Amount], unit: Int) {
@@ -25,13 +23,6 @@ proof fn Ladder.dividing_out_a_column(self, rows: [Amount], unit: Int) {
     earlier = rows[..rows.size - 1]
     @dividing_out_a_column(earlier, unit)
     row.dividing_out_a_place(unit)
-    prove sum_of_counts(rows, unit) == sum_of_counts(earlier, unit) + row.count_of(unit)
-    prove sum_of_figures(rows, unit) == sum_of_figures(earlier, unit) + row.figure(unit)
-    multiply_both_sides(
-      sum_of_counts(rows, unit - 1),
-      sum_of_counts(earlier, unit - 1) + row.count_of(unit - 1),
-      @definition.bases[unit - 1],
-    )
   }
 }
 
@@ -50,8 +41,6 @@ proof fn Ladder.starting_a_working(self, rows: [Amount], total: Amount) {
   claim @is_worked_so_far(rows, total, [])
 
   @counts_of_smallest(rows)
-  total.count_of_smallest()
-  unfold @is_worked_so_far(rows, total, [])
 }
 
 proof fn Ladder.taking_a_step(self, rows: [Amount], total: Amount, steps: [Step], step: Step) {
@@ -63,7 +52,6 @@ proof fn Ladder.taking_a_step(self, rows: [Amount], total: Amount, steps: [Step]
 
   claim @is_worked_so_far(rows, total, steps + [step])
 
-  unfold @is_worked_so_far(rows, total, steps)
   @dividing_out_a_column(rows, unit)
   total.dividing_out_a_place(unit)
   scaling_keeps_order(
@@ -71,10 +59,6 @@ proof fn Ladder.taking_a_step(self, rows: [Amount], total: Amount, steps: [Step]
     sum_of_counts(rows, unit - 1) + step.carried_out,
     @definition.bases[unit - 1],
   )
-  prove step.written == total.figure(unit)
-  prove every index in 0..=steps.size { (steps + [step])[..index] == steps[..index] }
-  prove @are_right_steps(rows, total, steps + [step])
-  unfold @is_worked_so_far(rows, total, steps + [step])
 }
 
 proof fn Ladder.ending_a_working(self, rows: [Amount], total: Amount, steps: [Step]) {
@@ -83,7 +67,6 @@ proof fn Ladder.ending_a_working(self, rows: [Amount], total: Amount, steps: [St
   claim total.figure(0) == sum_of_figures(rows, 0) + last_carry(steps)
 
   unfold @is_worked_so_far(rows, total, steps)
-  sum_same(rows, row => row.figure(0), row => row.count_of(0))
 }
 
 // Adding an amount whose figures below some unit are all zero leaves those figures alone.
@@ -100,11 +83,7 @@ proof fn adding_zeros(less: Amount, by: Amount, more: Amount, unit: Int) {
   claim (more.figure(unit) == less.figure(unit)) == (by.figure(unit) == 0)
   claim every smaller in unit + 1..=last { more.figure(smaller) == less.figure(smaller) }
 
-  if unit == last {
-    less.count_of_smallest()
-    by.count_of_smallest()
-    more.count_of_smallest()
-  } else {
+  if unit == last {} else {
     adding_zeros(less, by, more, unit + 1)
     adding_in_a_place(less, by, more, unit + 1)
   }
@@ -131,5 +110,4 @@ proof fn adding_in_a_place(less: Amount, by: Amount, more: Amount, unit: Int) {
     less.count_of(unit - 1) + by.count_of(unit - 1),
     base,
   )
-  scaling_keeps_order(0, by.count_of(unit - 1), base)
 }

@@ -48,10 +48,6 @@ proof fn spacing(field_tops: u64, width: Width, at: Int) {
   claim is_spaced(field_tops, width, at) by bits
 }
 
-proof fn widening_starts(marks: u64, field_tops: u64, width: Width) {
-  claim borrows_if_marked(marks & field_tops, width, 0) by bits
-}
-
 proof fn masking_tops(marks: u64, field_tops: u64, width: Width, at: Int) {
   require 0 <= at, at + width <= 63, field(field_tops, at, width) == u64(1) << (width - 1)
   require is_spaced(field_tops, width, at + width)
@@ -111,7 +107,7 @@ spec fn Layout.carry(self, a: u64, b: u64, sum: u64, index: Int) -> Int {
   carry_at(a, b, sum, index * @masks.width)
 }
 
-// What 2^width, or nothing, is carried out of a field as.
+// What a carry out of a field is worth in that field.
 spec fn Layout.overflow(self, carry: Int) -> Int {
   if carry == 1 { 1 << @masks.width } else { 0 }
 }
@@ -132,16 +128,10 @@ proof fn Layout.binary_column(self, a: u64, b: u64, carry: u64, sum: u64, index:
   claim @is_marked((~sum & b) | ((~sum | b) & a), index) == (out == 1)
   claim @figure(a, index) < 1 << @masks.width and @figure(sum, index) < 1 << @masks.width
 
-  @field_is_right(index)
   @figure_is_field(a, index)
-  @figure_is_field(b, index)
   @figure_is_field(sum, index)
   adding_a_field(a, b, carry, sum, index * @masks.width, @masks.width)
   marking_carries(a, b, carry, sum, index * @masks.width + @masks.width)
-  unfold @carry(a, b, sum, index)
-  unfold @carry(a, b, sum, index + 1)
-  unfold @is_marked(~((a & b) | ((a | b) & ~sum)), index)
-  unfold @is_marked((~sum & b) | ((~sum | b) & a), index)
 }
 
 // The two ends of an ordinary binary addition.
@@ -154,16 +144,6 @@ proof fn Layout.binary_ends(self, a: u64, b: u64, carry: u64, sum: u64) {
     == @spare(a) + @spare(b) + @carry(a, b, sum, @bases.size)
 
   adding_the_spare(a, b, carry, sum, @place_bits)
-  unfold @carry(a, b, sum, 0)
-  unfold @carry(a, b, sum, @bases.size)
-}
-
-proof fn Layout.bias_is_right(self, index: Int) {
-  require 0 <= index < @bases.size
-  claim @figure(@masks.bias, index) == (1 << @masks.width) - @bases[index]
-
-  @field_is_right(index)
-  @figure_is_field(@masks.bias, index)
 }
 
 // The spare bits' bias fills them up, just as a field's does.
@@ -175,9 +155,7 @@ proof fn Layout.spare_bias_is_right(self) {
 proof fn masking_used(masks: Masks, place_bits: PlaceBits, word: u64) {
   require has_spare(masks, place_bits)
   claim (word & masks.used) >> place_bits
-      == if masks.used >> place_bits == 0 { 0 } else { word >> place_bits } by {
-    unfold has_spare(masks, place_bits)
-  }
+    == if masks.used >> place_bits == 0 { 0 } else { word >> place_bits }
 
   claim masks.used == u64.max_value() or masks.used == (u64(1) << place_bits) - 1
   claim masks.field_tops >> place_bits == 0
@@ -192,7 +170,6 @@ proof fn Layout.adding_without_carries(self, a: u64, b: u64, count: Int) {
     @figure(a +% b, index) == @figure(a, index) + @figure(b, index)
   }
 
-  @binary_ends(a, b, 0, a +% b)
   if count > 0 {
     @adding_without_carries(a, b, count - 1)
     @binary_column(a, b, 0, a +% b, count - 1)
@@ -207,7 +184,6 @@ proof fn Layout.subtracting_without_borrows(self, a: u64, b: u64, count: Int) {
     @figure(a -% b, index) == @figure(a, index) - @figure(b, index)
   }
 
-  @binary_ends(a -% b, b, 0, a)
   if count > 0 {
     @subtracting_without_borrows(a, b, count - 1)
     @binary_column(a -% b, b, 0, a, count - 1)
@@ -227,18 +203,12 @@ proof fn Layout.widening_marks(self, marks: u64, count: Int) {
       == if @is_marked(marks, index) { @figure(@masks.bias, index) } else { 0 }
   }
 
-  masking_used(@masks, @place_bits, 0)
-  if count == 0 {
-    widening_starts(marks, @masks.field_tops, @masks.width)
-  } else {
+  if count > 0 {
     @widening_marks(marks, count - 1)
     @field_is_right(count - 1)
     if count < @bases.size { @field_is_right(count) }
     spacing(@masks.field_tops, @masks.width, count * @masks.width)
     widening_a_mark(marks, @masks.field_tops, @masks.bias, @masks.width, (count - 1) * @masks.width)
-    @figure_is_field(@marked_bias(marks), count - 1)
-    @figure_is_field(@masks.bias, count - 1)
-    unfold @is_marked(marks, count - 1)
   }
 }
 
@@ -247,7 +217,6 @@ proof fn Layout.masking_keeps_figure(self, word: u64, index: Int) {
   claim @figure(word & @masks.used, index) == @figure(word, index)
 
   masking_used(@masks, @place_bits, word)
-  @field_is_right(index)
   @figure_is_field(word, index)
   @figure_is_field(word & @masks.used, index)
   masking_leaves_field(word, @place_bits, index * @masks.width, @masks.width)
@@ -270,7 +239,6 @@ proof fn Layout.removing_bias(self, word: u64, marks: u64, result: u64) {
   claim @spare(result) == if @spare_limit() == 0 { 0 } else { @spare(word) }
 
   bias = @marked_bias(marks)
-  prove result == (word -% bias) & @masks.used
   masking_used(@masks, @place_bits, word -% bias)
   @widening_marks(marks, @bases.size)
   widening_ends(marks, @masks.field_tops, @masks.bias, @masks.width, @place_bits)
@@ -303,17 +271,7 @@ proof fn Layout.columns_add_up(self, x: u64, y: u64, sum: u64, a: u64, raw: u64,
   claim @value_below(sum, count) + @weight(count) * @carry(a, y, raw, count)
     == @value_below(x, count) + @value_below(y, count) + @carry(a, y, raw, 0)
 
-  if count > 0 {
-    @columns_add_up(x, y, sum, a, raw, count - 1)
-    (carry_in, carry_out) = (@carry(a, y, raw, count - 1), @carry(a, y, raw, count))
-    prove @is_column_sum(x, y, sum, carry_in, carry_out, count - 1)
-    @moving_a_place(sum, count - 1, carry_out)
-    multiply_both_sides(
-      carry_out * @bases[count - 1] + @figure(sum, count - 1),
-      @figure(x, count - 1) + @figure(y, count - 1) + carry_in,
-      @weight(count - 1),
-    )
-  }
+  if count > 0 { @columns_add_up(x, y, sum, a, raw, count - 1) }
 }
 
 proof fn Layout.spares_add_up(
@@ -331,15 +289,6 @@ proof fn Layout.spares_add_up(
   require @spare(sum) + (if carry_out == 1 { @spare_limit() + 1 } else { 0 })
     == @spare(x) + @spare(y) + carry
   claim @value(sum) + @capacity() * carry_out == @value(x) + @value(y) + carry_in
-
-  @value_from_parts(x)
-  @value_from_parts(y)
-  @value_from_parts(sum)
-  multiply_both_sides(
-    @spare(sum) + (@spare_limit() + 1) * carry_out,
-    @spare(x) + @spare(y) + carry,
-    @radix,
-  )
 }
 
 proof fn Layout.adding_bias(self, x: u64) {
@@ -350,17 +299,9 @@ proof fn Layout.adding_bias(self, x: u64) {
 
   claim @spare(x +% @masks.bias) == @spare(x) + @spare(@masks.bias)
 
-  prove every index in 0..@bases.size {
-    @figure(x, index) + @figure(@masks.bias, index) < 1 << @masks.width
-  } by {
-    @figure_is_below_base(x, index)
-    @bias_is_right(index)
-  }
-
   @adding_without_carries(x, @masks.bias, @bases.size)
   @binary_ends(x, @masks.bias, 0, x +% @masks.bias)
   @spare_bias_is_right()
-  @value_from_parts(x)
 }
 
 pub proof fn Layout.sum_is_exact(self, x: u64, y: u64, carry: u64) {
@@ -394,18 +335,12 @@ pub proof fn Layout.sum_is_exact(self, x: u64, y: u64, carry: u64) {
       )
   } by {
     @binary_column(biased, y, carry, raw, index)
-    @bias_is_right(index)
-    @figure_is_below_base(x, index)
-    @figure_is_below_base(y, index)
   }
 
   @columns_add_up(x, y, sum, biased, raw, @bases.size)
   @binary_ends(biased, y, carry, raw)
   @spare_bias_is_right()
-  @value_from_parts(x)
-  @value_from_parts(y)
   @spares_add_up(x, y, sum, carry, @carry(biased, y, raw, @bases.size), carry_out)
-  unfold @allows(sum)
 }
 
 pub proof fn Layout.difference_is_exact(self, x: u64, y: u64, borrow: u64) {
@@ -418,14 +353,11 @@ pub proof fn Layout.difference_is_exact(self, x: u64, y: u64, borrow: u64) {
 
   raw = x -% y -% borrow
   marks = (~x & y) | ((~x | y) & raw)
-  prove x == raw +% y +% borrow by bits
   prove borrow_out == ((raw & y) | ((raw | y) & ~x)) >> 63 by bits
   prove every index in 0..@bases.size {
     if @is_marked(marks, index) { @figure(raw, index) >= @figure(@masks.bias, index) }
   } by {
     @binary_column(raw, y, borrow, x, index)
-    @bias_is_right(index)
-    @figure_is_below_base(y, index)
   }
 
   @removing_bias(raw, marks, difference)
@@ -441,15 +373,11 @@ pub proof fn Layout.difference_is_exact(self, x: u64, y: u64, borrow: u64) {
       )
   } by {
     @binary_column(raw, y, borrow, x, index)
-    @bias_is_right(index)
-    @figure_is_below_base(x, index)
   }
 
   @columns_add_up(difference, y, x, raw, x, @bases.size)
   @binary_ends(raw, y, borrow, x)
   @spare_bias_is_right()
   @value_from_parts(x)
-  @value_from_parts(y)
   @spares_add_up(difference, y, x, borrow, @carry(raw, y, x, @bases.size), borrow_out)
-  unfold @allows(difference)
 }

@@ -1,15 +1,6 @@
 // Shows that a layout's masks are right for its bases.
 part of word
 
-// Where a field is. It ends where the next begins, and is inside the word.
-proof fn field_position(index: Int, count: Int, width: Width) {
-  require 0 <= index < count
-  claim 0 <= index * width and index * width + width == (index + 1) * width
-  claim index * width + width <= count * width
-
-  scaling_keeps_order(index, count, width)
-}
-
 proof fn setting_bits(word: u64, value: u64, at: Int, width: Width) {
   require 0 <= at, at + width <= 63, word >> at == 0, value < u64(1) << width
   claim field(word | (value <<% at), at, width) == value by bits
@@ -29,10 +20,7 @@ proof fn higher_bits_leave_fields(word: u64, bits: u64, count: Int, width: Width
   claim every index in 0..count {
     field_number(word | bits, index, width) == field_number(word, index, width)
   } by {
-    field_position(index, count, width)
     higher_bits_leave_field(word, bits, count * width, index * width, width)
-    unfold field_number(word | bits, index, width)
-    unfold field_number(word, index, width)
   }
 }
 
@@ -51,20 +39,12 @@ proof fn setting_field(word: u64, value: u64, index: Int, width: Width) {
 
   setting_bits(word, value, index * width, width)
   higher_bits_leave_fields(word, value <<% (index * width), index, width)
-  unfold field_number(after, index, width)
 }
 
 proof fn top_bit(at: Int, width: Width) {
   require 0 <= at, at + width <= 63
   claim (u64(1) << (width - 1)) <<% at == u64(1) << (at + width - 1) by bits
   claim u64(1) << (width - 1) < u64(1) << width by bits
-}
-
-proof fn places_before_push(layouts: [Layout], layout: Layout, position: Int) {
-  require 0 <= position <= layouts.size
-  claim places_before(layouts + [layout], position) == places_before(layouts, position)
-
-  if position > 0 { places_before_push(layouts, layout, position - 1) }
 }
 
 // Whether these are padded words, which hold the first `count` bases in order.
@@ -75,31 +55,4 @@ spec fn is_started(layouts: [Layout], bases: [Base], count: Int) -> Bool {
     and (every position in 0..layouts.size {
       has_bases(layouts[position], bases, places_before(layouts, position))
     })
-}
-
-proof fn next_layout(layouts: [Layout], bases: [Base], start: Int, layout: Layout) {
-  require is_started(layouts, bases, start), has_bases(layout, bases, start)
-
-  spec end = start + layout.bases.size
-  claim if layout.is_padded() { is_started(layouts + [layout], bases, end) }
-  claim if layout.masks.used == u64.max_value() and end == bases.size {
-    is_laid_out(layouts + [layout], bases)
-  }
-
-  prove every position in 0..=layouts.size {
-    places_before(layouts + [layout], position) == places_before(layouts, position)
-  } by {
-    places_before_push(layouts, layout, position)
-  }
-
-  unfold is_started(layouts, bases, start)
-  unfold is_started(layouts + [layout], bases, end)
-  unfold is_laid_out(layouts + [layout], bases)
-}
-
-proof fn bases_fit(bases: [Base], width: Int) {
-  require width * bases.size <= max_place_bits, every base in bases { width_for(base) <= width }
-  claim every base in bases { bases.size * width_for(base) <= max_place_bits } by {
-    mul_monotonic(width_for(base), width, bases.size)
-  }
 }

@@ -25,11 +25,8 @@ proof fn Layout.places_are_in_order(self, x: u64, y: u64, count: Int) {
 
   if count > 0 {
     index = count - 1
-    @field_is_right(index)
     @figure_is_field(x, index)
-    @figure_is_field(y, index)
     comparing_a_field(x, y, index * @masks.width, @masks.width)
-    scaling_keeps_order(@figure(x, index), @figure(y, index), @weight(index))
     @places_are_below_weight(x, index)
     if @figure(x, index) == @figure(y, index) { @places_are_in_order(x, y, index) }
   }
@@ -40,9 +37,6 @@ pub proof fn Layout.values_are_in_order(self, x: u64, y: u64) {
   claim @value(x) < @value(y)
 
   comparing_the_spare(x, y, @place_bits)
-  @value_from_parts(x)
-  @value_from_parts(y)
   @places_are_below_weight(x, @bases.size)
-  scaling_keeps_order(@spare(x), @spare(y), @radix)
   if @spare(x) == @spare(y) { @places_are_in_order(x, y, @bases.size) }
 }

@@ -10,10 +10,6 @@ pub proof fn Layout.value_from_parts(self, word: u64) {
   claim @value(word) == @value_below(word, @bases.size) + @radix * @spare(word)
   claim @capacity() == @radix * (@spare_limit() + 1) and @radix == @weight(@bases.size)
   claim if @allows(word) { @spare(word) <= @spare_limit() }
-
-  unfold @value(word)
-  unfold @capacity()
-  unfold @allows(word)
 }
 
 proof fn Layout.field_is_right(self, index: Int) {
@@ -24,23 +20,16 @@ proof fn Layout.field_is_right(self, index: Int) {
   claim field(@masks.bias, at, width) == (1 << width) - @bases[index]
   claim field(@masks.field_tops, at, width) == u64(1) << (width - 1)
 
-  field_position(index, @bases.size, width)
   unfold has_fields(@masks.bias, @masks.field_tops, width, @bases, @bases.size)
-  unfold field_number(@masks.bias, index, width)
-  unfold field_number(@masks.field_tops, index, width)
 }
 
 proof fn Layout.figure_is_field(self, word: u64, index: Int) {
   claim @figure(word, index) == field(word, index * @masks.width, @masks.width)
-
-  unfold field_number(word, index, @masks.width)
 }
 
 pub proof fn Layout.figure_is_below_base(self, word: u64, index: Int) {
   require @allows(word), 0 <= index < @bases.size
   claim @figure(word, index) < @bases[index]
-
-  unfold @allows(word)
 }
 
 // Moves one place from the part of a number that's below some unit to the part that's above it.
@@ -61,38 +50,20 @@ pub proof fn Layout.places_are_below_weight(self, word: u64, count: Int) {
   require @allows(word), 0 <= count <= @bases.size
   claim @value_below(word, count) < @weight(count)
 
-  if count > 0 {
-    @places_are_below_weight(word, count - 1)
-    @figure_is_below_base(word, count - 1)
-    scaling_keeps_order(@figure(word, count - 1), @bases[count - 1], @weight(count - 1))
-  }
+  if count > 0 { @places_are_below_weight(word, count - 1) }
 }
 
 pub proof fn Layout.value_is_below_capacity(self, word: u64) {
   require @allows(word)
   claim @value(word) < @capacity()
 
-  @value_from_parts(word)
   @places_are_below_weight(word, @bases.size)
-  scaling_keeps_order(@spare(word), @spare_limit() + 1, @radix)
-}
-
-proof fn Layout.zero_below(self, count: Int) {
-  claim @value_below(0, count) == 0
-
-  if count > 0 {
-    @zero_below(count - 1)
-    @figure_is_field(0, count - 1)
-  }
 }
 
 pub proof fn Layout.zero_is_worth_nothing(self) {
   claim @allows(0) and @value(0) == 0
 
-  prove every index in 0..@bases.size { @figure(0, index) == 0 } by { @figure_is_field(0, index) }
-
-  @zero_below(@bases.size)
-  @value_from_parts(0)
+  prove every index in 0..@bases.size { @figure(0, index) == 0 }
 }
 
 proof fn clear_field(word: u64, from: Int, at: Int, width: Width) {
@@ -107,8 +78,6 @@ proof fn Layout.clear_places(self, word: u64, from: Int, count: Int) {
 
   if from < count {
     @clear_places(word, from, count - 1)
-    @field_is_right(count - 1)
-    @figure_is_field(word, count - 1)
     clear_field(word, (count - 1) * @masks.width, count * @masks.width, @masks.width)
   }
 }
@@ -123,15 +92,10 @@ pub proof fn Layout.setting_place(self, word: u64, value: Int, index: Int) {
   claim @allows(after) and @is_clear_from(after, index + 1)
   claim @value(after) == @value(word) + @weight(index) * value
 
-  @field_is_right(index)
   setting_field(word, u64(value), index, @masks.width)
   @clear_places(word, index, @bases.size)
   @clear_places(after, index + 1, @bases.size)
   @same_figures(word, after, index)
-  @value_from_parts(word)
-  @value_from_parts(after)
-  unfold @allows(word)
-  unfold @allows(after)
 }
 
 proof fn spare_bits(word: u64, value: u64, at: PlaceBits) {
@@ -150,10 +114,6 @@ pub proof fn Layout.setting_spare(self, word: u64, value: u64) {
   spare_bits(word, value, @place_bits)
   higher_bits_leave_fields(word, value <<% @place_bits, @bases.size, @masks.width)
   @same_figures(word, after, @bases.size)
-  @value_from_parts(word)
-  @value_from_parts(after)
-  unfold @allows(word)
-  unfold @allows(after)
 }
 
 proof fn masking_leaves_field(word: u64, from: Int, at: Int, width: Width) {
@@ -166,15 +126,8 @@ proof fn Layout.dropping_spare(self, word: u64) {
   claim @value(after) == @value_below(word, @bases.size)
 
   prove every index in 0..@bases.size { @figure(after, index) == @figure(word, index) } by {
-    @field_is_right(index)
-    @figure_is_field(word, index)
-    @figure_is_field(after, index)
     masking_leaves_field(word, @place_bits, index * @masks.width, @masks.width)
   }
-
-  prove @spare(after) == 0 by bits
-  @same_figures(word, after, @bases.size)
-  @value_from_parts(after)
 }
 
 // In a word that has the largest unit, the spare bits can hold whatever is shifted into them.
@@ -187,14 +140,6 @@ pub proof fn Layout.shifting_into_spare(self, limb: u64) {
 pub proof fn Layout.capacity_is_above_one(self) {
   require @is_padded() or @masks.used == u64.max_value()
   claim @capacity() >= 2
-
-  @value_from_parts(0)
-  if @is_padded() {
-    scaling_keeps_order(1, @bases[@bases.size - 1], @weight(@bases.size - 1))
-  } else {
-    prove @spare_limit() >= 1 by bits
-    scaling_keeps_order(1, @spare_limit() + 1, @radix)
-  }
 }
 
 proof fn splitting_off_a_field(word: u64, at: Int, width: Width) {
@@ -209,7 +154,5 @@ proof fn Layout.worth_fits(self, word: u64, index: Int, higher: Int) {
   claim higher * @bases[index] + @figure(word, index) <= above(word, index * @masks.width)
 
   @field_is_right(index)
-  @figure_is_field(word, index)
   splitting_off_a_field(word, index * @masks.width, @masks.width)
-  product_grows(higher, @bases[index], above(word, (index + 1) * @masks.width), 1 << @masks.width)
 }

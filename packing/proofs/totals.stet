@@ -28,14 +28,5 @@ proof fn Layout.adding_in_a_lane(
     words[..at + 1],
   )
 
-  unfold @is_partial_total(sums, carry_counts, words[..at])
   @sum_is_exact(sums[lane], words[at], 0)
-  prove carry_counts[lane] <= carry_counts.sum()
-  counts = carry_counts.with_item_at(lane, carry_counts[lane] +% carry)
-  prove counts.sum() == carry_counts.sum() + carry
-  prove @total_value(sums.with_item_at(lane, sum))
-    == @total_value(sums) + @value(sum) - @value(sums[lane])
-  prove @total_value(words[..at + 1]) == @total_value(words[..at]) + @value(words[at])
-  multiply_both_sides(counts.sum(), carry_counts.sum() + carry, @capacity())
-  unfold @is_partial_total(sums.with_item_at(lane, sum), counts, words[..at + 1])
 }

@@ -16,6 +16,13 @@ test "the pence are worked first, and then the shillings" {
   expect invoice().total == lsd(17, 5, 2)
 }
 
+test "a long column carries thousands" {
+  expect sterling().working(List.filled(3000, lsd(0, 19, 11))).steps == [
+    Step { symbol: "d", carried_in: 0, sum: 33_000, written: 0, carried_out: 2750 },
+    Step { symbol: "s", carried_in: 2750, sum: 59_750, written: 10, carried_out: 2987 },
+  ]
+}
+
 test "the working prints as a table" {
   expect "{invoice()}".lines() == [
     "           £   s   d",
@@ -75,6 +82,10 @@ test "a wrong total is told by how much, and where it first goes wrong" {
   expect invoice().check(lsd(17, 5, 2)) == :correct
   expect invoice().check(lsd(17, 3, 2)) == :under(lsd(0, 2, 0), "s")
   expect invoice().check(lsd(18, 5, 2)) == :over(lsd(1, 0, 0), "£")
+
+  // With two slips, it's the smaller unit that's named.
+  expect invoice().check(lsd(17, 8, 3)) == :over(lsd(0, 3, 1), "d")
+  expect invoice().check(lsd(17, 2, 1)) == :under(lsd(0, 3, 1), "d")
 
   // This clerk carried by tens.
   expect "{invoice().check(lsd(19, 5, 6))}" == "£2 0s 4d too much, and first wrong under d"

@@ -56,9 +56,24 @@ bench/main.stet times it. On one x86-64 machine, a million rows were totaled in 
 
 ## What's proved, and what's tested
 
-Proved, for calls that return:
-- `plus`, `add`, `total`, `working` and `Column.push` refuse exactly the amounts that are on another ladder, and a refused `add` or `push` changes nothing. `plus_converted` accepts exactly the two ladders that its conversion was declared for. These rest on `is_same_as`, and that it tells all ladders apart is only tested.
-- In a word of pounds, shillings and pence, the biased addition and subtraction give the right figures, with the shillings below 20 and the pence below 12. Packing the figures, and going on to a second word, are only tested.
-- In each step of a working, the written figure is below its base, and it and the carry make up the step's sum. Gathering the figures, and handing the carry to the next step, are only tested.
+These are proved for every ladder, and for amounts of any size:
+- **Places.** Every place of every amount is at least 0 and below its base. `amount` accepts exactly the figures that are in range, and they come out as they went in.
+- **The smallest unit.** `to_smallest` returns what an amount's figures are worth, and converting there and back changes nothing, in either direction. `of` makes an amount worth exactly that many of its unit.
+- **Sums and products.** `plus`, `add`, `total`, `minus` and `times` are exact, and `compare`, `==` and `is_zero` go by what amounts are worth. That covers the biased addition and subtraction in every layout, and the carries from word to word.
+- **Columns.** A Column gives back the amounts that were pushed, and `total` and `subtotal` are their sums.
+- **Remainders.** After `divide` or `divide_by_amount`, the answer and its remainder make up the whole, and the remainder is less than the divisor. After `price`, `convert` or `plus_converted`, the amount and its fraction come to the exact answer at the rate that was declared, and the fraction is less than 1.
+- **Ladders.** A ladder is accepted exactly when its bases are at least 2 and no symbol is blank or repeated. Two ladders are the same exactly when their names, symbols and bases are. Every call that adds, subtracts, compares or divides two amounts refuses one on another ladder, and a refused `add` or `push` changes nothing. `plus_converted` accepts exactly the two ladders that its conversion was declared for.
+- **Workings.** Each step adds its own unit's figures and the carry from the step before, and writes the true total's figure. `check` passes the true total and no other. Otherwise it gives the exact difference, which way it goes, and the smallest unit whose figure is wrong.
 
-Everything else is only tested, mostly against a plain version in big numbers, on random ladders of up to 30 units and amounts of many words. That includes, for ladders in general: every place of a result is below its base, converting to the smallest unit and back changes nothing, totals and products are exact, a result and its remainder make up the whole, and a wrong written total is caught.
+Each call that can fail is also proved to fail only when it should, and no index, shift or arithmetic in the package can go out of range.
+
+The proofs are about calls that return, so they say nothing of time or memory. They rely on the claims of Stet's `big` package. The terms that they use, such as what figures are worth, are defined in meaning.stet. The round trips are in proved.stet, and the lemmas are in proofs/ and packing/proofs/.
+
+Only tested:
+- All printing: amounts and their currency signs, a working's table, fractions, verdicts and error messages.
+- Reducing a remainder by `lowest_terms`, which rests on `big`'s unproved `gcd`. That's how a caller reads a fraction's numbers. The fraction is proved before it's reduced, and so is its `is_zero`.
+- Which `Refusal` or `LadderError` a refused call gives.
+
+Checked at run time: that the rows given to `subtotal` are there, and that `lowest_terms` never divides by zero.
+
+The tests also compare the arithmetic with a plain version in big numbers, on random ladders of up to 30 units and amounts of many words.

@@ -58,6 +58,7 @@ fn work_step(symbol: Str, base: Base, figures: i128, carried_in: Size) -> Step {
   claim result.carried_in == carried_in and result.sum == figures + carried_in
   claim 0 <= result.written < base
   claim result.carried_out * base + result.written == result.sum
+  claim never panics
 
   sum = figures + carried_in
   Step { symbol, carried_in, sum, written: Int(sum % base), carried_out: Int(sum / base) }

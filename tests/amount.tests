@@ -19,6 +19,13 @@ test "any other symbol follows its figure, even if it has a sign in it" {
   expect "{Ladder("money", symbol, []).amount([3])}" == "3{symbol}"
 }
 
+test "three farthings don't print as thirty-one quarters of a penny" {
+  farthings = Ladder("sterling", "£", [("s", 20), ("d", 12), ("1/4d", 4)])
+  expect "{farthings.amount([0, 1, 6, 3])}" == "£0 1s 6d 3×1/4d"
+  expect "{Ladder("length", "in", [("8ths", 8)]).amount([2, 3])}" == "2in 3×8ths"
+  expect "{Ladder("pence", "d", [("½d", 2)]).amount([6, 1])}" == "6d 1×½d"
+}
+
 test "places that don't fit the ladder are refused" {
   expect lsd(0, 20, 0) fails :place_out_of_range("s", 20)
   expect lsd(0, 19, 12) fails :place_out_of_range("d", 12)

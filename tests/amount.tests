@@ -1,5 +1,6 @@
-import mixedunits { Ladder }
+import mixedunits { Ladder, Verdict }
 import random
+import unicode
 import ./samples { any_ladder, any_places, lsd, scots, sterling, weight }
 
 test "an amount prints every place, with a currency sign in front" {
@@ -24,6 +25,45 @@ test "three farthings don't print as thirty-one quarters of a penny" {
   expect "{farthings.amount([0, 1, 6, 3])}" == "£0 1s 6d 3×1/4d"
   expect "{Ladder("length", "in", [("8ths", 8)]).amount([2, 3])}" == "2in 3×8ths"
   expect "{Ladder("pence", "d", [("½d", 2)]).amount([6, 1])}" == "6d 1×½d"
+}
+
+// The numerals of the number that a reader sees at the start of the text. It runs on through
+// points, commas and marks that can't be seen, and through spaces too, as "3 1/4" does.
+fn first_number(text: Str) -> Text {
+  var numerals = ""
+  for c in text.chars {
+    if unicode.category(c).label.starts_with("N") {
+      numerals.push_char(c)
+    } else if not (c is '.' | ',' | '·' or c.is_space() or unicode.is_default_ignorable(c)) {
+      break
+    }
+  }
+
+  numerals
+}
+
+// Expects the figure to be read rightly as the largest place, as a smaller one, and in a verdict.
+fn expect_readable(figure: u8, symbol: Str) {
+  if symbol.is_blank() { return }
+  is_sign = symbol is "£" | "₤" | "$" | "€" | "¥" | "₹" | "ƒ"
+  alone = Ladder("alone", symbol, []).amount([figure])
+  below = Ladder("below", "top {symbol}", [(symbol, 256)]).amount([0, figure])
+  for text in [
+    "{alone}",
+    "{below}".trim_prefix("0top {symbol} "),
+    "{Verdict.over(alone, symbol)}",
+  ] {
+    expect first_number(if is_sign { text.trim_prefix(symbol) } else { text }) == "{figure}"
+  }
+}
+
+test "no mixture of numerals, spaces and points in a symbol changes how its figure reads" {
+  pieces = ["", " ", "\u{a0}", "\u{200e}", ".", ",", "·", "/", "£", "d", "4", "¼", "²", "٤", "Ⅳ"]
+  expect_readable(3, [0, 1, 2].map(_ => pieces[each(0..pieces.size)]).join(""))
+}
+
+test "no symbol at all changes how its figure reads" (figure: u8, symbol: Text) {
+  expect_readable(figure, symbol)
 }
 
 test "places that don't fit the ladder are refused" {

@@ -16,7 +16,7 @@
 ## Other rules that a user would notice
 - A base is a whole number. A step such as 5½ yards to the rod needs a smaller unit (11 half-yards), or two ladders and a conversion.
 - A ladder's symbols can't be blank or repeated.
-- An amount prints all of its places, even zeros. A symbol follows its figure with no space, except that £, ₤, $, €, ¥, ₹ and ƒ go in front.
+- An amount prints all of its places, even zeros. A symbol follows its figure with no space, except that £, ₤, $, €, ¥, ₹ and ƒ go in front. If a symbol has a numeral before any letter or slash, a × parts it from the figure, as in 3×1/4d or 3×8ths.
 - `==` on amounts from different ladders is false, where `compare` refuses them.
 - A rate may be between amounts on one ladder, as a discount is, and its price may be zero. A conversion needs two different ladders, and neither side can be zero.
 - Conversions don't chain: each joins only its own two ladders.

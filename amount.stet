@@ -164,7 +164,20 @@ Amount is Shown {
 const leading_symbols: List<Text> = ["£", "₤", "$", "€", "¥", "₹", "ƒ"]
 
 fn with_symbol(number: Str, symbol: Str) -> Text {
-  if leading_symbols.has(symbol) { "{symbol}{number}" } else { "{number}{symbol}" }
+  if leading_symbols.has(symbol) { return "{symbol}{number}" }
+
+  // A space wouldn't be enough, since "3 1/4d" reads as threepence farthing.
+  if opens_with_number(symbol) { "{number}×{symbol}" } else { "{number}{symbol}" }
+}
+
+// Whether a numeral comes before any letter or slash, as in "8ths", " ¼d" and ".5d", but not "/4d".
+fn opens_with_number(symbol: Str) -> Bool {
+  for c in symbol.chars {
+    if unicode.category(c) is :decimal_number | :letter_number | :other_number { return true }
+    if c == '/' or (unicode.is_letter(c) and not unicode.is_default_ignorable(c)) { return false }
+  }
+
+  false
 }
 
 fn Amount.word_count(self) -> Int { 1 + @high.size }

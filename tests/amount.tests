@@ -20,6 +20,11 @@ test "any other symbol follows its figure, even if it has a sign in it" {
   expect "{Ladder("money", symbol, []).amount([3])}" == "3{symbol}"
 }
 
+test "a number that can't run into the figure needs nothing to part them" {
+  symbol = each("/4d", "m3", " vols 8vo", "万")
+  expect "{Ladder("goods", symbol, []).amount([3])}" == "3{symbol}"
+}
+
 test "three farthings don't print as thirty-one quarters of a penny" {
   farthings = Ladder("sterling", "£", [("s", 20), ("d", 12), ("1/4d", 4)])
   expect "{farthings.amount([0, 1, 6, 3])}" == "£0 1s 6d 3×1/4d"

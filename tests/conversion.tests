@@ -26,6 +26,11 @@ test "a conversion joins its own two ladders, and no others" {
   expect amounts[i].plus_converted(amounts[j], twelve_to_one()) fails :different_ladders(_, _)
 }
 
+test "adding sterling to sterling doesn't blame an amount in Scots that isn't there" {
+  pound = lsd(1, 0, 0)
+  expect pound.plus_converted(pound, twelve_to_one()) fails :different_ladders("Scots", "sterling")
+}
+
 test "a conversion that makes no sense is refused" {
   expect Conversion(lsd(0, 1, 0), lsd(0, 2, 0)) fails :same_ladder
   expect Conversion(lsd(0, 0, 0), scots().of(1, "£")) fails :zero_divisor

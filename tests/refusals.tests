@@ -1,0 +1,71 @@
+// A refusal over ladders has to lead the caller to the mistake, whichever call it comes from.
+import mixedunits { Amount, Column, Conversion, Ladder, Rate }
+import ./samples { scots, sterling, weight }
+
+// Each call that can refuse an amount for its ladder.
+type Call =
+  | plus
+  | add
+  | minus
+  | compare
+  | total
+  | push
+  | divide_by_amount
+  | price
+  | convert
+  | plus_converted
+  | working
+  | check
+
+fn Call.run(self, a: Amount, b: Amount) {
+  conversion = Conversion(scots().of(12, "£"), sterling().of(1, "£"))
+  var sum = a, column = Column(a.ladder)
+  match self {
+    :plus => _ = a.plus(b)
+    :add => sum.add(b)
+    :minus => _ = a.minus(b)
+    :compare => _ = a.compare(b)
+    :total => _ = sterling().total([a, b])
+    :push => column.push(b)
+    :divide_by_amount => _ = a.divide_by_amount(b)
+    :price => _ = Rate(sterling().of(1, "£"), a).price(b)
+    :convert => _ = conversion.convert(a)
+    :plus_converted => _ = a.plus_converted(b, conversion)
+    :working => _ = sterling().working([a, b])
+    :check => _ = a.ladder.working([a]).check(b)
+  }
+}
+
+// Returns the ladder that the call expected and the one that it was given, if it's refused.
+fn Call.complaint(self, a: Ladder, b: Ladder) -> (Text, Text)? {
+  @run(a.of(1, a.symbols()[0]), b.of(1, b.symbols()[0])) catch e {
+    :different_ladders(expected, given) = e else panic("only a ladder can be wrong")
+    return (expected, given)
+  }
+
+  none
+}
+
+// How few of the two amounts would have to be on other ladders for the call to be accepted.
+fn Call.mistakes(self, a: Ladder, b: Ladder, ladders: [Ladder]) -> Int {
+  var fewest = 2
+  for x in ladders {
+    for y in ladders {
+      if @complaint(x, y) is none { fewest = min(fewest, Int(x != a) + Int(y != b)) }
+    }
+  }
+
+  fewest
+}
+
+test "moving an amount from the ladder that's blamed to the one that's expected mends a mistake" {
+  ladders = [sterling(), scots(), weight(), Ladder("books", "vols", [])]
+  call = each(Call.all)
+  (a, b) = (ladders[each(0..ladders.size)], ladders[each(0..ladders.size)])
+  (expected, given) = call.complaint(a, b) else return
+
+  wanted = ladders.first_where(ladder => ladder.name() == expected) else panic("it's one of these")
+  fewer = call.mistakes(a, b, ladders) - 1
+  expect (a.name() == given and call.mistakes(wanted, b, ladders) == fewer)
+    or (b.name() == given and call.mistakes(a, wanted, ladders) == fewer)
+}

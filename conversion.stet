@@ -68,6 +68,17 @@ pub fn Amount.plus_converted(self, other: Amount, conversion: Conversion) -> Val
     result.comes_to(@value() * theirs + other.value() * ours, theirs)
   }
 
+  conversion.check_joins(@ladder, other.ladder)
   Valuation { amount, remainder } = conversion.convert(other)
   Valuation { amount: @plus(amount), remainder }
+}
+
+// A refusal names whichever of the two is out of place, and the ladder that should be there.
+fn Conversion.check_joins(self, a: Ladder, b: Ladder) fails Refusal {
+  claim succeeds == @joins(a, b)
+
+  is_backward = a.is_same_as(@backward.quantity_ladder) or b.is_same_as(@backward.price_ladder)
+  rate = if is_backward { @backward } else { @forward }
+  rate.quantity_ladder.check_same(a)
+  rate.price_ladder.check_same(b)
 }

@@ -1,4 +1,4 @@
-import mixedunits { LadderError, Refusal, Verdict }
+import mixedunits { Ladder, LadderError, Refusal, Verdict }
 import ./samples { lsd }
 
 fn refusal_text(refusal: Refusal) -> Text { "{refusal}" }
@@ -12,6 +12,12 @@ test refusal_text {
   :zero_divisor                           => "can't divide by zero"
   :same_ladder                            => "a conversion has to be between two different ladders"
   :too_large_for_int                      => "the largest place doesn't fit in an Int"
+}
+
+test "sterling with farthings and sterling without are told how they differ" {
+  farthings = Ladder("sterling", "£", [("s", 20), ("d", 12), ("q", 4)])
+  message = "{lsd(1, 0, 0).plus(farthings.zero())}" catch e { "{e}" }
+  expect message == "two ladders called sterling have different symbols or bases"
 }
 
 test "a bad ladder's message names the unit" {

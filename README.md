@@ -61,7 +61,7 @@ These are proved for every ladder, and for amounts of any size:
 - **The smallest unit.** `to_smallest` returns what an amount's figures are worth, and converting there and back changes nothing, in either direction. `of` makes an amount worth exactly that many of its unit.
 - **Sums and products.** `plus`, `add`, `total`, `minus` and `times` are exact, and `compare`, `==` and `is_zero` go by what amounts are worth. That covers the biased addition and subtraction in every layout, and the carries from word to word.
 - **Columns.** A Column gives back the amounts that were pushed, and `total` and `subtotal` are their sums.
-- **Remainders.** After `divide` or `divide_by_amount`, the answer and its remainder make up the whole, and the remainder is less than the divisor. After `price`, `convert` or `plus_converted`, the amount and its fraction come to the exact answer at the rate that was declared, and the fraction is less than 1.
+- **Remainders.** After `divide` or `divide_by_amount`, the answer and its remainder make up the whole, and the remainder is less than the divisor. After `price`, `convert` or `plus_converted`, the amount and its fraction come to the exact answer at the rate that was declared, and the fraction is less than 1. Its `is_zero` is right.
 - **Ladders.** A ladder is accepted exactly when its bases are at least 2 and no symbol is blank or repeated. Two ladders are the same exactly when their names, symbols and bases are. Every call that adds, subtracts, compares or divides two amounts refuses one on another ladder, and a refused `add` or `push` changes nothing. `plus_converted` accepts exactly the two ladders that its conversion was declared for.
 - **Workings.** Each step adds its own unit's figures and the carry from the step before, and writes the true total's figure. `check` passes the true total and no other. Otherwise it gives the exact difference, which way it goes, and the smallest unit whose figure is wrong.
 
@@ -71,9 +71,11 @@ The proofs are about calls that return, so they say nothing of time or memory. T
 
 Only tested:
 - All printing: amounts and their currency signs, a working's table, fractions, verdicts and error messages.
-- Reducing a remainder by `lowest_terms`, which rests on `big`'s unproved `gcd`. That's how a caller reads a fraction's numbers. The fraction is proved before it's reduced, and so is its `is_zero`.
+- That `lowest_terms` reduces a fraction as far as it can go, which rests on `big`'s unproved `gcd`.
 - Which `Refusal` or `LadderError` a refused call gives.
 
-Checked at run time: that the rows given to `subtotal` are there, and that `lowest_terms` never divides by zero.
+Checked on every call, with a panic if it's not so:
+- That the rows given to `subtotal` are there.
+- That `lowest_terms` divides by a true common factor. Given that, the numbers that it returns are proved to be worth the same as the remainder.
 
 The tests also compare the arithmetic with a plain version in big numbers, on random ladders of up to 30 units and amounts of many words.

@@ -124,6 +124,10 @@ pub fn Fraction.is_zero(self) -> Bool {
 
 // Returns the numerator and the denominator, in lowest terms.
 pub fn Fraction.lowest_terms(self) -> (Nat, Nat) {
+  // Reducing a remainder doesn't change what it's worth.
+  claim result.0.value() * @denominator() == @numerator() * result.1.value()
+  claim result.0.value() < result.1.value()
+
   (numerator, denominator) = match @terms {
     :short(above, below) => (Nat.from_u64(above), Nat.from_u64(below))
     :long(above, below) => (copy above, copy below)
@@ -133,8 +137,13 @@ pub fn Fraction.lowest_terms(self) -> (Nat, Nat) {
   (without_factor(numerator, common), without_factor(denominator, common))
 }
 
+// big's gcd isn't proved, so this checks that its answer is a factor.
 fn without_factor(number: Nat, factor: Nat) -> Nat {
-  number.div_rem(factor)?.quotient else panic("a denominator has no factor of zero")
+  claim factor.value() > 0 and result.value() * factor.value() == number.value()
+
+  division = number.div_rem(factor) else panic("a denominator has no factor of zero")
+  if not division.remainder.is_zero() { panic("a common divisor leaves no remainder") }
+  division.quotient
 }
 
 // Prints as "3/4" or "0".

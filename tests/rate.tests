@@ -21,6 +21,16 @@ test "a remainder too long for a word prints in lowest terms" {
   expect "{remainder}" == "5/27670116110564327424"
 }
 
+test "a common factor of any length is taken out of a remainder, and no more" {
+  // Neighboring Fibonacci numbers have no factor in common, and take Euclid the most steps.
+  var low = nat(1), high = nat(2)
+  for _ in 0..each(0, 1, 40, 90, 91, 92, 500) { (low, high) = (high, low.add(high)) }
+
+  common = nat(each(2, 15)).pow(each(0, 1, 16, 64, 200))
+  rate = Rate(sterling().from_smallest(low.mul(common)), weight().from_smallest(high.mul(common)))
+  expect rate.price(weight().of(1, "lb")).remainder.lowest_terms() == (low, high)
+}
+
 test "a rate can be a discount, or nothing at all" {
   expect Rate(lsd(0, 1, 0), lsd(1, 0, 0)).price(lsd(4, 10, 0)).amount == lsd(0, 4, 6)
   expect Rate(lsd(0, 0, 0), lsd(1, 0, 0)).price(lsd(4, 10, 0)).amount.is_zero()

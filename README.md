@@ -62,7 +62,7 @@ These are proved for every ladder, and for amounts of any size:
 - **Sums and products.** `plus`, `add`, `total`, `minus` and `times` are exact, and `compare`, `==` and `is_zero` go by what amounts are worth. That covers the biased addition and subtraction in every layout, and the carries from word to word.
 - **Columns.** A Column gives back the amounts that were pushed, and `total` and `subtotal` are their sums.
 - **Remainders.** After `divide` or `divide_by_amount`, the answer and its remainder make up the whole, and the remainder is less than the divisor. After `price`, `convert` or `plus_converted`, the amount and its fraction come to the exact answer at the rate that was declared, and the fraction is less than 1. Its `is_zero` is right.
-- **Ladders.** A ladder is accepted exactly when its bases are at least 2 and no symbol is blank or repeated. Two ladders are the same exactly when their names, symbols and bases are. Every call that adds, subtracts, compares or divides two amounts refuses one on another ladder, and a refused `add` or `push` changes nothing. `plus_converted` accepts exactly the two ladders that its conversion was declared for.
+- **Ladders.** A ladder is accepted exactly when its bases are at least 2 and no symbol is blank or repeated. Two ladders are the same exactly when their names, symbols and bases are. Every call that adds, subtracts, compares or divides two amounts refuses one on another ladder, except that `==` is just false. A refused `add` or `push` changes nothing. `plus_converted` accepts exactly the two ladders that its conversion was declared for.
 - **Workings.** Each step adds its own unit's figures and the carry from the step before, and writes the true total's figure. `check` passes the true total and no other. Otherwise it gives the exact difference, which way it goes, and the smallest unit whose figure is wrong.
 
 Each call that can fail is also proved to fail only when it should, and no index, shift or arithmetic in the package can go out of range.

@@ -1,12 +1,8 @@
 # Notes
 
 ## Open questions
-- **What is the base of the largest unit?** The spec gives it none, so it has no limit, and no result overflows.
-- **Can an amount be negative?** The spec says only that a place is below its base. Here it is also at least zero, so taking away too much is refused. A credit has to be kept in a column of its own.
-- **When are two ladders the same?** Here, when they have the same name, symbols and bases. So pounds Scots and pounds sterling differ, though both go by 20 and 12.
-- **Should a total that was written uncarried, such as £4 23s 6d, get a verdict?** Here `amount` refuses those figures, so they never reach `check`. The caller can add them up with `of`, but then only their worth is judged.
-- **Should remainders add up?** Here each price or conversion returns its own, and there's no call that adds them. So two lines that each leave ½d total a penny less than the exact sum, unless the caller adds the fractions.
-- **Is a space part of a symbol?** Here it is. A unit that's defined as " reams", to print with a space, isn't found by `of(1, "reams")`, and one ladder may have both "s" and " s".
+- **Does a conversion fit a line that's already priced on the invoice's ladder?** Here it's refused, even on a plain line, since the price was probably meant to be on the conversion's other ladder.
+- **Is a discount "more than the whole" by its rate, or by what was written?** Here only by its rate. One with a fair rate that's written as more than the running total is a wrong entry, and may turn the running total the other way.
 
 ## Rules that must always hold
 1. Every place in a result is below its own base.
@@ -15,8 +11,17 @@
 4. Dividing, pricing and converting never lose a farthing: what doesn't come out even is returned as the remainder.
 5. Amounts from different ladders are never added without a declared conversion.
 6. The carries that are shown are those of a correct sum done by hand, and a wrong written total is never passed.
+7. The effects of an invoice's findings add up to exactly the written balance less the true one.
+8. An invoice with a wrong entry never passes, even when its slips cancel.
 
 ## Other rules that a user would notice
+- The largest unit has no base and no limit, so no result overflows.
+- An amount is never negative, so taking away too much is refused. An invoice's credits and balances have a direction instead.
+- Two ladders are the same when their names, symbols and bases are. So pounds Scots and pounds sterling differ, though both go by 20 and 12.
+- An uncarried figure, such as £4 23s 6d, is refused by `amount`, and so gets no verdict or finding.
+- A space is part of a symbol. A unit that's defined as " reams" isn't found by `of(1, "reams")`, and one ladder may have both "s" and " s".
+- Asking a column to total rows that aren't there panics.
+- Remainders add up only within an invoice. Elsewhere each price or conversion returns its own.
 - A base is a whole number. A step such as 5½ yards to the rod needs a smaller unit (11 half-yards), or two ladders and a conversion.
 - A ladder's symbols can't be blank or repeated.
 - An amount prints all of its places, even zeros. A symbol follows its figure with no space, except that £, ₤, $, €, ¥, ₹ and ƒ go in front. If a symbol has a numeral before any letter or slash, a × parts it from the figure, as in 3×1/4d or 3×8ths.
@@ -25,3 +30,17 @@
 - Conversions don't chain: each joins only its own two ladders.
 - A refusal over ladders names the ladder of an amount that's out of place, and one that would do there.
 - A wrong total's verdict names the smallest unit whose figure is wrong.
+
+### Invoices
+- An invoice has one money ladder, and entries numbered from 1, each with the amount that the clerk wrote on that ladder.
+- A line is a charge or a credit. Its exact price is a quantity at a rate, a count at a price each, or else what was written. A price on another ladder goes through the line's conversion, and nothing is rounded on the way.
+- A discount's rate is within the invoice's ladder, and applies to the running total. It's a charge if that's in the buyer's favor, and otherwise a credit, even on zero.
+- A total is owed or in the buyer's favor, and zero is the same both ways. Totals may come anywhere. The last entry must be one, and is the written balance.
+- The running total starts at zero. A line or a discount moves it by its written amount, and a written total replaces it.
+- A line is judged against its exact price, a discount against its rate on the running total, and a total against the running total.
+- A line or a discount that isn't exact is rounded if it's written as a whole number of steps, and less than one step from exact. Otherwise it's wrong. The step is one smallest unit unless the caller gives another amount.
+- A total is never rounded. A wrong one names the smallest unit in which its error isn't zero, and the error counts direction, so 9s 6d written the wrong way is 19s out.
+- A finding gives exactly what should have been written, and its effect on the written balance, after the rates of all the discounts below it. To raise the balance is to move it against the buyer, even if it's in the buyer's favor.
+- The true balance is what the lines and discounts come to with no slip and no rounding. An invoice passes when no entry is wrong.
+- A printed report has a line for each entry that isn't right, then both balances and whether it passes. A figure of less than one smallest unit prints as its fraction alone, as in 1/2d, and a zero has no direction.
+- An invoice is refused for a step that's zero or on another ladder. Failing that, it's refused for its first entry with a ladder or a conversion that doesn't fit, a negative count or a discount of more than the whole. Failing that, it's refused if it doesn't end in a total.

@@ -17,6 +17,7 @@ part proofs/adding, proofs/column, proofs/figures, proofs/working
 import big { Nat }
 import unicode
 import ./packing/word { Base, Layout, Masks }
+import ./ratio
 
 // Why a call on amounts was refused.
 pub type Refusal =

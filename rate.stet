@@ -133,17 +133,7 @@ pub fn Fraction.lowest_terms(self) -> (Nat, Nat) {
     :long(above, below) => (copy above, copy below)
   }
 
-  common = numerator.gcd(denominator)
-  (without_factor(numerator, common), without_factor(denominator, common))
-}
-
-// big's gcd isn't proved, so this checks that its answer is a factor.
-fn without_factor(number: Nat, factor: Nat) -> Nat {
-  claim factor.value() > 0 and result.value() * factor.value() == number.value()
-
-  division = number.div_rem(factor) else panic("a denominator has no factor of zero")
-  if not division.remainder.is_zero() { panic("a common divisor leaves no remainder") }
-  division.quotient
+  ratio.cancel(numerator, denominator)
 }
 
 // Prints as "3/4" or "0".

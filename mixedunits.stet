@@ -9,15 +9,16 @@ pub module
 must only panic explicitly
 
 part ladder, amount, smallest, adding, scaling, rate, conversion, column, working
+part entry, invoice, report
 
 // These are only for the claims, and aren't built.
 part meaning, proofs/identity, proofs/words, proofs/reading, proofs/making, proofs/order
 part proofs/adding, proofs/column, proofs/figures, proofs/working
 
-import big { Nat }
+import big { Integer, Nat }
 import unicode
 import ./packing/word { Base, Layout, Masks }
-import ./ratio
+import ./ratio { Ratio }
 
 // Why a call on amounts was refused.
 pub type Refusal =

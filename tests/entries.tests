@@ -1,0 +1,37 @@
+// Short ways for the tests to write an invoice, and to read its report.
+import mixedunits { Amount, Entry, ExactFigure, Invoice, Ladder, Line, Rate, Report }
+import ./samples { lsd, sterling, weight }
+
+pub fn paper() -> Ladder { Ladder("paper", "rm", [("qu", 20), ("sh", 24)]) }
+
+pub fn plain(written: Amount) -> Entry { :charge(Line { written }) }
+pub fn owed(written: Amount) -> Entry { :total(:owed, written) }
+pub fn in_favor(written: Amount) -> Entry { :total(:in_favor, written) }
+
+pub fn counted(count: Int, each: Amount, written: Amount) -> Entry {
+  :charge(Line { pricing: :count(count, each), written })
+}
+
+// Paper at 17s a ream.
+pub fn foolscap(quantity: [Int], written: Amount) -> Entry {
+  rate = Rate(lsd(0, 17, 0), paper().of(1, "rm"))
+  :charge(Line { pricing: :quantity(paper().amount(quantity), rate), written })
+}
+
+// 7 lb at 25s a hundredweight, which is 1s 6¾d.
+pub fn glue(written: Amount) -> Entry {
+  rate = Rate(written.ladder.of(25, "s"), weight().of(1, "cwt"))
+  :charge(Line { pricing: :quantity(weight().of(7, "lb"), rate), written })
+}
+
+pub fn check(entries: [Entry]) -> Report {
+  Invoice { ladder: sterling(), entries: copy entries }.check()
+}
+
+// Spells out a figure's fields, as in "£2 0s 4d + 1/2 owed".
+pub fn fields(figure: ExactFigure) -> Text {
+  var text = "{figure.amount}"
+  if not figure.remainder.is_zero() { text.add(" + {figure.remainder}") }
+  if figure.direction is some(direction) { text.add(" {direction.name}") }
+  text
+}

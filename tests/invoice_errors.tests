@@ -1,0 +1,46 @@
+import mixedunits { Entry, InvoiceError, Line, Rate }
+import ./entries { check, counted, owed, paper, plain }
+import ./samples { lsd, scots, weight }
+
+test "an invoice has to end in a total" {
+  expect check([]) fails :no_final_total
+  expect check([plain(lsd(1, 0, 0))]) fails :no_final_total
+  expect check([owed(lsd(0, 0, 0)), plain(lsd(1, 0, 0))]) fails :no_final_total
+}
+
+test "what's written has to be on the invoice's ladder" {
+  written = scots().of(1, "£")
+  entry: Entry = each(plain(written), :credit(Line { written }), owed(written))
+  expect check([entry, owed(lsd(1, 0, 0))]) fails :entry(1, :different_ladders("sterling", "Scots"))
+}
+
+test "a quantity has to be on its rate's ladder" {
+  rate = Rate(lsd(0, 17, 0), paper().of(1, "rm"))
+  line = Line { pricing: :quantity(weight().of(7, "lb"), rate), written: lsd(1, 0, 0) }
+  expect check([:charge(line), owed(lsd(1, 0, 0))]) fails :entry(
+    1,
+    :different_ladders("paper", "avoirdupois"),
+  )
+}
+
+test "a count can be zero, but no less" {
+  expect check([counted(0, lsd(1, 0, 0), lsd(0, 0, 0)), owed(lsd(0, 0, 0))]) succeeds
+  entry = counted(each(-1, Int.min_value()), lsd(1, 0, 0), lsd(1, 0, 0))
+  expect check([entry, owed(lsd(1, 0, 0))]) fails :entry(1, :negative_count)
+}
+
+test "the first entry at fault is named, even if there's no final total" {
+  pound = lsd(1, 0, 0)
+  expect check([plain(pound), counted(-1, pound, pound), plain(scots().zero())]) fails :entry(
+    2,
+    :negative_count,
+  )
+}
+
+fn error_text(error: InvoiceError) -> Text { "{error}" }
+
+test error_text {
+  :entry(3, :different_ladders("a", "b")) => "entry 3: an amount in b is on another ladder than a"
+  :entry(1, :negative_count)              => "entry 1: a count can't be negative"
+  :no_final_total                         => "an invoice has to end in a total"
+}

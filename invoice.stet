@@ -2,32 +2,87 @@ part of mixedunits
 
 // An invoice as the clerk wrote it. Its entries are numbered from 1, and the last has to be a
 // total.
-pub data Invoice { ladder: Ladder, entries: List<Entry> }
+pub data Invoice {
+  ladder: Ladder,
+  entries: List<Entry>,
+
+  // The clerk may round to a whole number of these. Without it, the step is one smallest unit.
+  step: Amount? = none,
+}
 
 // Why an invoice can't be checked.
-pub type InvoiceError = entry(number: Int, EntryError) | no_final_total
+pub type InvoiceError =
+  | zero_step
+  | step_ladder(expected: Text, given: Text)
+  | entry(number: Int, EntryError)
+  | no_final_total
 
 InvoiceError is Shown {
   fn text(self) -> Text {
     match self {
+      :zero_step => "the rounding step can't be zero"
+      :step_ladder(expected, given) =>
+        "the rounding step: {Refusal.different_ladders(expected, given)}"
       :entry(number, error) => "entry {number}: {error}"
       :no_final_total => "an invoice has to end in a total"
     }
   }
 }
 
-// Works out what the invoice truly comes to.
+// Judges each entry against the clerk's own running total, so that one slip doesn't make the totals
+// below it look wrong, and works out what the invoice truly comes to.
 pub fn Invoice.check(self) -> Report fails InvoiceError {
+  step = @rounding_step()
+  var findings = List<Finding>()
   var running = Integer.from_int(0), true_balance = Ratio.whole(Integer.from_int(0))
   for index, entry in @entries {
     change = entry.change(@ladder) catch error { fail :entry(index + 1, error) }
+    before = Ratio.whole(running)
     running = entry.as_written(running)
     true_balance = change.applied_to(true_balance)
+
+    due = change.applied_to(before)
+    slip = Ratio.whole(running).minus(due)
+    findings.push(Finding {
+      number: index + 1,
+      judgment: entry.judge(slip, step),
+      should_be: entry.should_be(before, due),
+      effect: @ladder.effect(slip),
+    })
   }
 
   if @entries.last() is not some(:total(..)) { fail :no_final_total }
   Report {
+    findings,
     written_balance: @ladder.balance(Ratio.whole(running)),
     true_balance: @ladder.balance(true_balance),
   }
+}
+
+// Returns the step as a count of the smallest unit.
+fn Invoice.rounding_step(self) -> Nat fails InvoiceError {
+  step = @step else return Nat.from_u64(1)
+  if not @ladder.is_same_as(step.ladder) { fail :step_ladder(@ladder.name(), step.ladder.name()) }
+  if step.is_zero() { fail :zero_step }
+  step.to_smallest()
+}
+
+// The slip is the running total that the entry left, less the one that it should have left.
+fn Entry.judge(self, slip: Ratio, step: Nat) -> Judgment {
+  if slip.is_zero() { return :right }
+  if self is :total(_, written) {
+    error = written.ladder.size_of(slip).amount
+    return :wrong_under(error.ladder.symbols()[error.smallest_unit_used()])
+  }
+
+  steps = @written().to_smallest().div_rem(step) else panic("a step isn't zero")
+  if steps.remainder.is_zero() and slip.is_within(step) { :rounded } else { :wrong }
+}
+
+// Returns what should have been written, to take the running total from `before` to `due`.
+fn Entry.should_be(self, before: Ratio, due: Ratio) -> ExactFigure {
+  money = @written().ladder
+  if self is :total(..) { return money.balance(due) }
+  Valuation { amount, remainder } = money.size_of(due.minus(before))
+  ExactFigure { amount, remainder, direction: none }
 }

@@ -18,6 +18,15 @@ pub fn Ratio.whole(take number: Integer) -> Ratio {
   Ratio { numerator: number, denominator: Nat.from_u64(1) }
 }
 
+pub fn Ratio.is_zero(self) -> Bool { @numerator.is_zero() }
+
+pub fn Ratio.is_negative(self) -> Bool { @numerator.negative }
+
+// Whether it's less than this far from zero, on either side.
+pub fn Ratio.is_within(self, distance: Nat) -> Bool {
+  @numerator.magnitude.compare(distance.mul(@denominator)) < 0
+}
+
 // The sum is over the least common denominator, so a long series of like terms stays short.
 pub fn Ratio.plus(self, other: Ratio) -> Ratio {
   (ours, theirs) = cancel(@denominator, other.denominator)

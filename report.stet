@@ -2,21 +2,45 @@ part of mixedunits
 
 // What checking an invoice found.
 pub type Report {
+  // There's one for each entry, in the same order.
+  pub readonly findings: List<Finding>,
   pub readonly written_balance: ExactFigure,
 
   // What the entries come to with no slip and no rounding.
   pub readonly true_balance: ExactFigure,
 }
 
-// An amount, and the part of one smallest unit that's left over. Zero has no direction, since it's
-// the same both ways.
+// Whether no entry is wrong. The balances may still differ, by rounding.
+pub fn Report.passes(self) -> Bool {
+  @findings.all(finding => finding.judgment is :right | :rounded)
+}
+
+// The entry's number counts from 1.
+pub data Finding { number: Int, judgment: Judgment, should_be: ExactFigure, effect: Effect }
+
+// A line that's wrong is `wrong`. A total is `wrong_under` the symbol of the smallest unit in which
+// its error isn't zero, and is never rounded.
+pub type Judgment = right | rounded | wrong | wrong_under(Text)
+
+// What an entry's slip or rounding did to the written balance. To raise it is to move it against
+// the buyer, whichever way it stands.
+pub type Effect = unchanged | raised(by: Valuation) | lowered(by: Valuation)
+
+// An amount, and the part of one smallest unit that's left over. Only a total or a balance has a
+// direction, and then not if it's zero, which is the same both ways.
 pub data ExactFigure { amount: Amount, remainder: Fraction, direction: Direction? }
+
+fn Ladder.effect(self, shift: Ratio) -> Effect {
+  if shift.is_zero() { return :unchanged }
+  by = @size_of(shift)
+  if shift.is_negative() { :lowered(by) } else { :raised(by) }
+}
 
 fn Ladder.balance(self, balance: Ratio) -> ExactFigure {
   Valuation { amount, remainder } = @size_of(balance)
-  direction: Direction? = if balance.numerator.is_zero() {
+  direction: Direction? = if balance.is_zero() {
     none
-  } else if balance.numerator.negative {
+  } else if balance.is_negative() {
     :in_favor
   } else {
     :owed

@@ -160,9 +160,7 @@ pub fn Working.check(self, written: Amount) -> Verdict fails Refusal {
 
   // The difference is zero in each place below the first wrong one.
   by = if order < 0 { written.minus(@total) } else { @total.minus(written) }
-  figures = by.smaller_places()
-  first_wrong = figures.find_last_where(value => value != 0)
-  unit = if first_wrong is some(index) { index + 1 } else { 0 }
+  unit = by.smallest_unit_used()
 
   proof if order < 0 {
     adding_zeros(@total, by, written, unit)
@@ -172,6 +170,11 @@ pub fn Working.check(self, written: Amount) -> Verdict fails Refusal {
 
   symbol = by.ladder.symbols()[unit]
   if order < 0 { :over(by, symbol) } else { :under(by, symbol) }
+}
+
+// Returns the smallest unit whose figure isn't zero, or else the largest, which is number 0.
+fn Amount.smallest_unit_used(self) -> Int {
+  if @smaller_places().find_last_where(value => value != 0) is some(index) { index + 1 } else { 0 }
 }
 
 // Prints as a table with a column for each unit, and each carry under the unit that it goes into.

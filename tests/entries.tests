@@ -1,5 +1,5 @@
 // Short ways for the tests to write an invoice, and to read its report.
-import mixedunits { Amount, Entry, ExactFigure, Invoice, Ladder, Line, Rate, Report }
+import mixedunits { Amount, Entry, ExactFigure, Fraction, Invoice, Ladder, Line, Rate, Report }
 import ./samples { lsd, sterling, weight }
 
 pub fn paper() -> Ladder { Ladder("paper", "rm", [("qu", 20), ("sh", 24)]) }
@@ -28,10 +28,33 @@ pub fn check(entries: [Entry]) -> Report {
   Invoice { ladder: sterling(), entries: copy entries }.check()
 }
 
+fn spelled(amount: Amount, remainder: Fraction) -> Text {
+  if remainder.is_zero() { "{amount}" } else { "{amount} + {remainder}" }
+}
+
 // Spells out a figure's fields, as in "£2 0s 4d + 1/2 owed".
 pub fn fields(figure: ExactFigure) -> Text {
-  var text = "{figure.amount}"
-  if not figure.remainder.is_zero() { text.add(" + {figure.remainder}") }
+  var text = spelled(figure.amount, figure.remainder)
   if figure.direction is some(direction) { text.add(" {direction.name}") }
   text
+}
+
+// Spells out each finding, as in "2 rounded, £2 0s 4d + 1/2, lowered £0 0s 0d + 1/2".
+pub fn findings(report: Report) -> List<Text> {
+  report.findings.map(finding => {
+    judgment = match finding.judgment {
+      :right => "right"
+      :rounded => "rounded"
+      :wrong => "wrong"
+      :wrong_under(symbol) => "wrong under {symbol}"
+    }
+
+    effect = match finding.effect {
+      :unchanged => ""
+      :raised(by) => ", raised {spelled(by.amount, by.remainder)}"
+      :lowered(by) => ", lowered {spelled(by.amount, by.remainder)}"
+    }
+
+    "{finding.number} {judgment}, {fields(finding.should_be)}{effect}"
+  })
 }

@@ -1,6 +1,6 @@
-import mixedunits { Entry, InvoiceError, Line, Rate }
+import mixedunits { Entry, Invoice, InvoiceError, Line, Rate }
 import ./entries { check, counted, owed, paper, plain }
-import ./samples { lsd, scots, weight }
+import ./samples { lsd, scots, sterling, weight }
 
 test "an invoice has to end in a total" {
   expect check([]) fails :no_final_total
@@ -37,9 +37,20 @@ test "the first entry at fault is named, even if there's no final total" {
   )
 }
 
+test "a step has to be some amount on the invoice's ladder" {
+  invoice = Invoice { ladder: sterling(), entries: [owed(lsd(0, 0, 0))] }
+  expect Invoice { ..invoice, step: lsd(0, 0, 0) }.check() fails :zero_step
+  expect Invoice { ..invoice, step: scots().of(1, "d") }.check() fails :step_ladder(
+    "sterling",
+    "Scots",
+  )
+}
+
 fn error_text(error: InvoiceError) -> Text { "{error}" }
 
 test error_text {
+  :zero_step                              => "the rounding step can't be zero"
+  :step_ladder("a", "b")                  => "the rounding step: an amount in b is on another ladder than a"
   :entry(3, :different_ladders("a", "b")) => "entry 3: an amount in b is on another ladder than a"
   :entry(1, :negative_count)              => "entry 1: a count can't be negative"
   :no_final_total                         => "an invoice has to end in a total"

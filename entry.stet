@@ -6,18 +6,31 @@ pub type Entry = charge(Line) | credit(Line) | total(Direction, written: Amount)
 // Whether a total or a balance is owed by the buyer, or is in the buyer's favor.
 pub type Direction = owed | in_favor
 
-pub data Line { pricing: Pricing = :plain, written: Amount }
+pub data Line {
+  pricing: Pricing = :plain,
+
+  // Only for a price that's on another ladder than the invoice's. It has to join the two.
+  conversion: Conversion? = none,
+  written: Amount,
+}
 
 // How a line's exact price is found. A plain line's is the amount that was written.
 pub type Pricing = plain | count(Int, each: Amount) | quantity(Amount, Rate)
 
 // Why an entry can't be judged.
-pub type EntryError = different_ladders(expected: Text, given: Text) | negative_count
+pub type EntryError =
+  | different_ladders(expected: Text, given: Text)
+  | wrong_conversion(priced_in: Text, invoiced_in: Text)
+  | needless_conversion
+  | negative_count
 
 EntryError is Shown {
   fn text(self) -> Text {
     match self {
       :different_ladders(expected, given) => "{Refusal.different_ladders(expected, given)}"
+      :wrong_conversion(priced_in, invoiced_in) => "the conversion doesn't join the price's ladder, {priced_in}, to the invoice's, {invoiced_in}"
+      :needless_conversion =>
+        "there's a conversion, but the price is already on the invoice's ladder"
       :negative_count => "a count can't be negative"
     }
   }
@@ -64,18 +77,34 @@ fn Entry.as_written(self, running: Integer) -> Integer {
 // Returns the exact price, in the smallest unit of the invoice's ladder.
 fn Line.price(self, money: Ladder) -> Ratio fails EntryError {
   match @pricing {
-    :plain => @written.to_ratio()
+    :plain => @converted(@written.to_ratio(), @written.ladder, money)
     :count(count, each) => {
       if count < 0 { fail :negative_count }
-      money.check_fits(each.ladder)
-      each.to_ratio().times(Ratio.whole(Integer.from_int(count)))
+      @converted(each.to_ratio().times(Ratio.whole(Integer.from_int(count))), each.ladder, money)
     }
     :quantity(quantity, rate) => {
       rate.quantity_ladder.check_fits(quantity.ladder)
-      money.check_fits(rate.price_ladder)
-      quantity.to_ratio().times(rate.to_ratio())
+      @converted(quantity.to_ratio().times(rate.to_ratio()), rate.price_ladder, money)
     }
   }
+}
+
+fn Line.converted(self, price: Ratio, priced_in: Ladder, money: Ladder) -> Ratio fails EntryError {
+  conversion = @conversion else {
+    money.check_fits(priced_in)
+    return price
+  }
+
+  // Ignoring it could pass a price in pounds Scots that was entered as sterling.
+  if priced_in.is_same_as(money) { fail :needless_conversion }
+  conversion.check_joins(priced_in, money) catch _ {
+    fail :wrong_conversion(priced_in.name(), money.name())
+  }
+
+  is_forward = priced_in.is_same_as(conversion.forward.quantity_ladder)
+  price.times(
+    if is_forward { conversion.forward.to_ratio() } else { conversion.backward.to_ratio() }
+  )
 }
 
 fn Ladder.check_fits(self, other: Ladder) fails EntryError {

@@ -53,5 +53,7 @@ test error_text {
   :step_ladder("a", "b")                  => "the rounding step: an amount in b is on another ladder than a"
   :entry(3, :different_ladders("a", "b")) => "entry 3: an amount in b is on another ladder than a"
   :entry(1, :negative_count)              => "entry 1: a count can't be negative"
+  :entry(1, :wrong_conversion("a", "b"))  => "entry 1: the conversion doesn't join the price's ladder, a, to the invoice's, b"
+  :entry(1, :needless_conversion)         => "entry 1: there's a conversion, but the price is already on the invoice's ladder"
   :no_final_total                         => "an invoice has to end in a total"
 }

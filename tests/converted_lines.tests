@@ -1,0 +1,58 @@
+import mixedunits { Amount, Conversion, Line, Pricing, Rate, Report }
+import ./entries { check, fields, findings, owed }
+import ./samples { lsd, scots, sterling, weight }
+
+// £12 Scots to £1 sterling, declared either way round.
+fn exchange() -> Conversion {
+  (one, other) = (scots().of(12, "£"), lsd(1, 0, 0))
+  each(Conversion(one, other), Conversion(other, one))
+}
+
+fn check_line(pricing: Pricing, conversion: Conversion?, written: Amount) -> Report {
+  check([:charge(Line { pricing, conversion, written }), owed(written)])
+}
+
+fn seven_in_scots() -> Pricing { :count(7, scots().amount([0, 10, 6])) }
+
+test "7 at 10s 6d Scots is rounded up to 6s 2d sterling" {
+  report = check_line(seven_in_scots(), exchange(), lsd(0, 6, 2))
+  expect findings(report)
+    == ["1 rounded, £0 6s 1d + 1/2, raised £0 0s 0d + 1/2", "2 right, £0 6s 2d owed"]
+  expect report.passes()
+}
+
+test "a price at a rate isn't rounded before it's converted" {
+  // That's 18¾d Scots, and rounding it first would give 1½d.
+  rate = Rate(scots().of(25, "s"), weight().of(1, "cwt"))
+  report = check_line(:quantity(weight().of(7, "lb"), rate), exchange(), lsd(0, 0, 1))
+  expect fields(report.true_balance) == "£0 0s 1d + 9/16 owed"
+}
+
+test "a price on another ladder is refused without a conversion" {
+  rate = Rate(scots().of(25, "s"), weight().of(1, "cwt"))
+  pricing = each(seven_in_scots(), :quantity(weight().of(7, "lb"), rate))
+  expect check_line(pricing, none, lsd(0, 6, 2)) fails :entry(
+    1,
+    :different_ladders("sterling", "Scots"),
+  )
+}
+
+test "a conversion has to join the price's ladder and the invoice's" {
+  conversion = Conversion(weight().of(1, "lb"), each(scots(), sterling()).of(1, "£"))
+  expect check_line(seven_in_scots(), conversion, lsd(0, 6, 2)) fails :entry(
+    1,
+    :wrong_conversion("Scots", "sterling"),
+  )
+}
+
+test "a conversion is refused on a line that has nothing to convert" {
+  pricing: Pricing = each(:plain, :count(7, lsd(0, 10, 6)))
+  expect check_line(pricing, exchange(), lsd(3, 13, 6)) fails :entry(1, :needless_conversion)
+}
+
+test "a conversion doesn't let the written amount be on its other ladder" {
+  expect check_line(seven_in_scots(), exchange(), scots().amount([3, 13, 6])) fails :entry(
+    1,
+    :different_ladders("sterling", "Scots"),
+  )
+}

@@ -1,7 +1,14 @@
 part of mixedunits
 
 // One entry of an invoice. Each has the amount that the clerk wrote, on the invoice's ladder.
-pub type Entry = charge(Line) | credit(Line) | total(Direction, written: Amount)
+pub type Entry =
+  | charge(Line)
+  | credit(Line)
+
+  // The rate is within the invoice's ladder, such as 1s in the pound, and applies to the running
+  // total. It's a credit, or a charge if the running total is in the buyer's favor.
+  | discount(Rate, written: Amount)
+  | total(Direction, written: Amount)
 
 // Whether a total or a balance is owed by the buyer, or is in the buyer's favor.
 pub type Direction = owed | in_favor
@@ -23,6 +30,7 @@ pub type EntryError =
   | wrong_conversion(priced_in: Text, invoiced_in: Text)
   | needless_conversion
   | negative_count
+  | discount_over_whole
 
 EntryError is Shown {
   fn text(self) -> Text {
@@ -32,6 +40,7 @@ EntryError is Shown {
       :needless_conversion =>
         "there's a conversion, but the price is already on the invoice's ladder"
       :negative_count => "a count can't be negative"
+      :discount_over_whole => "a discount can't be more than the whole"
     }
   }
 }
@@ -39,7 +48,7 @@ EntryError is Shown {
 pub fn Entry.written(self) -> read Amount {
   match self {
     :charge(line) | :credit(line) => line.written
-    :total(_, written) => written
+    :discount(_, written) | :total(_, written) => written
   }
 }
 
@@ -49,16 +58,23 @@ fn Entry.change(self, money: Ladder) -> Change fails EntryError {
   match self {
     :charge(line) => :add(line.price(money))
     :credit(line) => :add(line.price(money).negated())
+    :discount(rate, _) => {
+      money.check_fits(rate.price_ladder)
+      money.check_fits(rate.quantity_ladder)
+      left = rate.denominator.checked_sub(rate.numerator) else fail :discount_over_whole
+      :scale(Ratio(left, rate.denominator))
+    }
     :total(..) => :keep
   }
 }
 
 // Balances are in the smallest unit, and are negative when they're in the buyer's favor.
-type Change = add(Ratio) | keep
+type Change = add(Ratio) | scale(Ratio) | keep
 
 fn Change.applied_to(self, balance: Ratio) -> Ratio {
   match self {
     :add(price) => balance.plus(price)
+    :scale(share) => balance.times(share)
     :keep => balance
   }
 }
@@ -69,6 +85,7 @@ fn Entry.as_written(self, running: Integer) -> Integer {
   match self {
     :charge(_) => running.add(written)
     :credit(_) => running.sub(written)
+    :discount(..) => if running.negative { running.add(written) } else { running.sub(written) }
     :total(:owed, _) => written
     :total(:in_favor, _) => written.neg()
   }

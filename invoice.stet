@@ -33,30 +33,47 @@ InvoiceError is Shown {
 // below it look wrong, and works out what the invoice truly comes to.
 pub fn Invoice.check(self) -> Report fails InvoiceError {
   step = @rounding_step()
-  var findings = List<Finding>()
-  var running = Integer.from_int(0), true_balance = Ratio.whole(Integer.from_int(0))
+  var changes = List<Change>(), running_totals: List<Integer> = [Integer.from_int(0)]
+  var true_balance = Ratio.whole(Integer.from_int(0))
   for index, entry in @entries {
     change = entry.change(@ladder) catch error { fail :entry(index + 1, error) }
-    before = Ratio.whole(running)
-    running = entry.as_written(running)
     true_balance = change.applied_to(true_balance)
-
-    due = change.applied_to(before)
-    slip = Ratio.whole(running).minus(due)
-    findings.push(Finding {
-      number: index + 1,
-      judgment: entry.judge(slip, step),
-      should_be: entry.should_be(before, due),
-      effect: @ladder.effect(slip),
-    })
+    changes.push(change)
+    running_totals.push(entry.as_written(running_totals[index]))
   }
 
   if @entries.last() is not some(:total(..)) { fail :no_final_total }
   Report {
-    findings,
-    written_balance: @ladder.balance(Ratio.whole(running)),
+    findings: @findings(changes, running_totals, step),
+    written_balance: @ladder.balance(Ratio.whole(running_totals[@entries.size])),
     true_balance: @ladder.balance(true_balance),
   }
+}
+
+// It works from the bottom up, since a slip's effect depends on the discounts below it.
+fn Invoice.findings(
+  self,
+  changes: [Change],
+  running_totals: [Integer],
+  step: Nat,
+) -> List<Finding> {
+  var findings = List<Finding>(), share_left = Ratio.whole(Integer.from_int(1))
+  for index, entry in reverse @entries {
+    before = Ratio.whole(running_totals[index])
+    due = changes[index].applied_to(before)
+    slip = Ratio.whole(running_totals[index + 1]).minus(due)
+    findings.push(Finding {
+      number: index + 1,
+      judgment: entry.judge(slip, step),
+      should_be: entry.should_be(before, due),
+      effect: @ladder.effect(slip.times(share_left)),
+    })
+
+    if changes[index] is :scale(share) { share_left = share_left.times(share) }
+  }
+
+  findings.reverse()
+  findings
 }
 
 // Returns the step as a count of the smallest unit.

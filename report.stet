@@ -18,12 +18,12 @@ pub fn Report.passes(self) -> Bool {
 // The entry's number counts from 1.
 pub data Finding { number: Int, judgment: Judgment, should_be: ExactFigure, effect: Effect }
 
-// A line that's wrong is `wrong`. A total is `wrong_under` the symbol of the smallest unit in which
-// its error isn't zero, and is never rounded.
+// A line or a discount is `wrong`, but a total is `wrong_under` the symbol of the smallest unit in
+// which its error isn't zero, and is never rounded.
 pub type Judgment = right | rounded | wrong | wrong_under(Text)
 
-// What an entry's slip or rounding did to the written balance. To raise it is to move it against
-// the buyer, whichever way it stands.
+// What an entry's slip or rounding did to the written balance, after any discounts below it. To
+// raise it is to move it against the buyer, whichever way it stands.
 pub type Effect = unchanged | raised(by: Valuation) | lowered(by: Valuation)
 
 // An amount, and the part of one smallest unit that's left over. Only a total or a balance has a

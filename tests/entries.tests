@@ -12,6 +12,11 @@ pub fn counted(count: Int, each: Amount, written: Amount) -> Entry {
   :charge(Line { pricing: :count(count, each), written })
 }
 
+// So many shillings in the pound.
+pub fn discount(shillings: Int, written: Amount) -> Entry {
+  :discount(Rate(sterling().of(shillings, "s"), lsd(1, 0, 0)), written)
+}
+
 // Paper at 17s a ream.
 pub fn foolscap(quantity: [Int], written: Amount) -> Entry {
   rate = Rate(lsd(0, 17, 0), paper().of(1, "rm"))

@@ -55,5 +55,6 @@ test error_text {
   :entry(1, :negative_count)              => "entry 1: a count can't be negative"
   :entry(1, :wrong_conversion("a", "b"))  => "entry 1: the conversion doesn't join the price's ladder, a, to the invoice's, b"
   :entry(1, :needless_conversion)         => "entry 1: there's a conversion, but the price is already on the invoice's ladder"
+  :entry(2, :discount_over_whole)         => "entry 2: a discount can't be more than the whole"
   :no_final_total                         => "an invoice has to end in a total"
 }

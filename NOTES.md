@@ -42,5 +42,5 @@
 - A total is never rounded. A wrong one names the smallest unit in which its error isn't zero, and the error counts direction, so 9s 6d written the wrong way is 19s out.
 - A finding gives exactly what should have been written, and its effect on the written balance, after the rates of all the discounts below it. To raise the balance is to move it against the buyer, even if it's in the buyer's favor.
 - The true balance is what the lines and discounts come to with no slip and no rounding. An invoice passes when no entry is wrong.
-- A printed report has a line for each entry that isn't right, then both balances and whether it passes. A figure of less than one smallest unit prints as its fraction alone, as in 1/2d, and a zero has no direction.
+- A printed report has a line for each entry that isn't right, then both balances and whether it passes. A figure of less than one smallest unit prints as its fraction alone, as in 1/2d, and a zero has no direction. A × parts a fraction from a symbol that has a slash, as in 1/2×/4d.
 - An invoice is refused for a step that's zero or on another ladder. Failing that, it's refused for its first entry with a ladder or a conversion that doesn't fit, a negative count or a discount of more than the whole. Failing that, it's refused if it doesn't end in a total.

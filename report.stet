@@ -58,3 +58,68 @@ fn Ladder.size_of(self, number: Ratio) -> Valuation {
     remainder: Fraction { terms: :long(division.remainder, denominator) },
   }
 }
+
+// Prints a line for each entry that isn't right, then both balances and whether the invoice passes.
+Report is Shown {
+  fn text(self) -> Text {
+    var text = ""
+    for finding in @findings {
+      if finding.judgment is not :right { text.add("{finding}\n") }
+    }
+
+    text.add("The written balance is {@written_balance}.\n")
+    text.add("The true balance is {@true_balance}.\n")
+    text.add(if @passes() { "The invoice passes." } else { "The invoice doesn't pass." })
+    text
+  }
+}
+
+Finding is Shown {
+  fn text(self) -> Text {
+    if @judgment is :right { return "Entry {@number} is right." }
+    "Entry {@number} is {@judgment}: it should be {@should_be}, and it {@effect}."
+  }
+}
+
+Judgment is Shown {
+  fn text(self) -> Text {
+    match self {
+      :right => "right"
+      :rounded => "rounded"
+      :wrong => "wrong"
+      :wrong_under(symbol) => "wrong under {symbol}"
+    }
+  }
+}
+
+Effect is Shown {
+  fn text(self) -> Text {
+    match self {
+      :unchanged => "left the balance unchanged"
+      :raised(by) => "raised the balance by {with_remainder(by.amount, by.remainder)}"
+      :lowered(by) => "lowered the balance by {with_remainder(by.amount, by.remainder)}"
+    }
+  }
+}
+
+ExactFigure is Shown {
+  fn text(self) -> Text {
+    size = with_remainder(@amount, @remainder)
+    match @direction {
+      none => size
+      some(:owed) => "{size} owed"
+      some(:in_favor) => "{size} in the buyer's favor"
+    }
+  }
+}
+
+// Prints as "£2 0s 4d", "£2 0s 4d and 1/2d" or "1/2d".
+fn with_remainder(amount: Amount, remainder: Fraction) -> Text {
+  if remainder.is_zero() { return "{amount}" }
+  symbols = amount.ladder.symbols()
+  symbol = symbols[symbols.size - 1]
+
+  // Otherwise half of a "/4d" would be "1/2/4d", which reads as £1 2s 4d.
+  part = if symbol.has('/') { "{remainder}×{symbol}" } else { with_symbol("{remainder}", symbol) }
+  if amount.is_zero() { part } else { "{amount} and {part}" }
+}

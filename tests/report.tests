@@ -1,0 +1,63 @@
+import mixedunits { Invoice, Ladder, Line, Rate }
+import ./entries { check, counted, discount, foolscap, in_favor, owed, plain }
+import ./samples { lsd, weight }
+
+test "a report has a line for each entry that isn't right" {
+  report = check([
+    counted(13, lsd(0, 7, 6), lsd(4, 17, 6)),
+    foolscap([2, 7, 12], lsd(2, 0, 4)),
+    plain(lsd(0, 1, 2)),
+    owed(lsd(6, 19, 0)),
+  ])
+
+  expect "{report}" == """
+    Entry 2 is rounded: it should be £2 0s 4d and 1/2d, and it lowered the balance by 1/2d.
+    The written balance is £6 19s 0d owed.
+    The true balance is £6 19s 0d and 1/2d owed.
+    The invoice passes.
+    """
+  expect "{report.findings[0]}" == "Entry 1 is right."
+}
+
+test "a report says that an invoice doesn't pass, though its balances agree" {
+  report =
+    check([counted(3, lsd(0, 5, 0), lsd(0, 16, 0)), plain(lsd(0, 4, 0)), owed(lsd(0, 19, 0))])
+  expect "{report}" == """
+    Entry 1 is wrong: it should be £0 15s 0d, and it raised the balance by £0 1s 0d.
+    Entry 3 is wrong under s: it should be £1 0s 0d owed, and it lowered the balance by £0 1s 0d.
+    The written balance is £0 19s 0d owed.
+    The true balance is £0 19s 0d owed.
+    The invoice doesn't pass.
+    """
+}
+
+test "a report says when a figure is in the buyer's favor, and when a slip had no effect" {
+  report = check([
+    :credit(Line { written: lsd(1, 0, 0) }),
+    in_favor(lsd(1, 0, 6)),
+    discount(20, lsd(1, 0, 6)),
+    in_favor(lsd(0, 0, 0)),
+  ])
+
+  expect "{report}" == """
+    Entry 2 is wrong under d: it should be £1 0s 0d in the buyer's favor, and it left the balance unchanged.
+    The written balance is £0 0s 0d.
+    The true balance is £0 0s 0d.
+    The invoice doesn't pass.
+    """
+}
+
+// Prints three and a half of a ladder's only unit.
+fn three_and_a_half(symbol: Str) -> Text {
+  ladder = Ladder("money", symbol, [])
+  rate = Rate(ladder.amount([7]), weight().of(2, "lb"))
+  line = Line { pricing: :quantity(weight().of(1, "lb"), rate), written: ladder.zero() }
+  "{Invoice { ladder, entries: [:charge(line), owed(ladder.zero())] }.check().true_balance}"
+}
+
+test three_and_a_half {
+  "d"    => "3d and 1/2d owed"
+  "$"    => "$3 and $1/2 owed"
+  "8ths" => "3×8ths and 1/2×8ths owed"
+  "/4d"  => "3/4d and 1/2×/4d owed"
+}

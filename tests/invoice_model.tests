@@ -1,0 +1,225 @@
+// A clerk writes random invoices, and notes what's wrong with each entry as the ticket words it.
+// The notes are in plain unreduced fractions, and share no code with the package's.
+import big { Integer, Nat }
+import mixedunits { Amount, Conversion, Effect, Entry, ExactFigure, Fraction, Invoice, Judgment }
+import mixedunits { Ladder, Line, Pricing, Rate }
+import random { Rng }
+import ./model { nat, worth }
+import ./samples { any_amount, any_ladder, any_up_to, sterling }
+
+data Number { above: Integer, below: Integer }
+
+fn int(n: Int) -> Number {
+  Number { above: Integer.from_int(n), below: Integer.from_int(1) }
+}
+
+fn whole(n: Nat) -> Number { Number { above: n.to_integer(), below: Integer.from_int(1) } }
+fn number(amount: Amount) -> Number { whole(worth(amount)) }
+
+fn Number.plus(self, other: Number) -> Number {
+  above = @above.mul(other.below).add(other.above.mul(@below))
+  Number { above, below: @below.mul(other.below) }
+}
+
+fn Number.times(self, other: Number) -> Number {
+  Number { above: @above.mul(other.above), below: @below.mul(other.below) }
+}
+
+// The divisor has to be positive.
+fn Number.over(self, other: Number) -> Number {
+  @times(Number { above: other.below, below: other.above })
+}
+
+fn Number.minus(self, other: Number) -> Number { @plus(other.times(int(-1))) }
+fn Number.sign(self) -> Int { @above.sign() }
+fn Number.size(self) -> Number { @times(int(@sign())) }
+fn Number.equals(self, other: Number) -> Bool { @minus(other).sign() == 0 }
+
+fn Number.floor(self) -> Number {
+  division = @above.div_rem_floor(@below) else panic("a denominator isn't zero")
+  Number { above: division.quotient, below: Integer.from_int(1) }
+}
+
+fn exactly(amount: Amount, remainder: Fraction) -> Number {
+  (above, below) = remainder.lowest_terms()
+  number(amount).plus(whole(above).over(whole(below)))
+}
+
+fn expect_figure(figure: ExactFigure, expected: Number, has_direction: Bool) {
+  expect exactly(figure.amount, figure.remainder).equals(expected.size())
+  sign = match figure.direction {
+    none => 0
+    some(:owed) => 1
+    some(:in_favor) => -1
+  }
+
+  expect sign == if has_direction { expected.sign() } else { 0 }
+}
+
+fn shift(effect: Effect) -> Number {
+  match effect {
+    :unchanged => int(0)
+    :raised(by) => exactly(by.amount, by.remainder)
+    :lowered(by) => exactly(by.amount, by.remainder).times(int(-1))
+  }
+}
+
+data Note { judgment: Judgment, should_be: Number, effect: Number }
+
+data Clerk {
+  rng: Rng,
+  money: Ladder,
+  step: Number,
+  running: Number,
+  true_balance: Number,
+  entries: List<Entry> = [],
+  notes: List<Note> = [],
+}
+
+// Most are small, so that running totals often cross zero or land on it.
+fn Clerk.any(edit self, ladder: Ladder, least: Int = 0) -> Amount {
+  if @rng.chance(0.1) {
+    return any_amount(edit @rng, ladder).plus(ladder.from_smallest(nat(least)))
+  }
+
+  ladder.from_smallest(nat(least + @rng.below([3, 30, 1000][@rng.below(3)])))
+}
+
+// Returns an amount that's usually at or near this one, and often a whole number of steps.
+fn Clerk.write(edit self, exact: Number) -> Amount {
+  if @rng.chance(0.1) { return @any(@money) }
+  unit = if @rng.chance(0.5) { @step } else { int(1) }
+  near = exact.over(unit).floor().plus(int([0, 0, 0, 1, 1, -1, 2][@rng.below(7)])).times(unit)
+  @money.from_smallest(near.above.magnitude)
+}
+
+// Notes a line or a discount, whose sign is 1 for a charge and -1 for a credit.
+fn Clerk.move(edit self, sign: Int, exact: Number, written: Amount) {
+  error = number(written).minus(exact)
+  steps = number(written).over(@step)
+  is_rounded = steps.equals(steps.floor()) and error.size().minus(@step).sign() < 0
+  judgment: Judgment = if error.sign() == 0 {
+    :right
+  } else if is_rounded {
+    :rounded
+  } else {
+    :wrong
+  }
+
+  @notes.push(Note { judgment, should_be: exact, effect: error.times(int(sign)) })
+  @running = @running.plus(number(written).times(int(sign)))
+}
+
+fn Clerk.add_line(edit self) {
+  var line = Line { written: @any(@money) }, exact = number(line.written)
+  if @rng.chance(0.8) {
+    currency = if @rng.chance(0.3) { any_ladder(edit @rng, "foreign") } else { @money }
+    price = @any(currency)
+    if @rng.chance(0.5) {
+      most = [20, Int.max_value()][Int(@rng.chance(0.1))]
+      count = any_up_to(edit @rng, most)
+      (line.pricing, exact) = (Pricing.count(count, price), number(price).times(int(count)))
+    } else {
+      goods = any_ladder(edit @rng, "goods")
+      (quantity, per) = (@any(goods), @any(goods, 1))
+      line.pricing = :quantity(quantity, Rate(price, per))
+      exact = number(price).times(number(quantity)).over(number(per))
+    }
+
+    if currency != @money {
+      (theirs, ours) = (@any(currency, 1), @any(@money, 1))
+      line.conversion = if @rng.chance(0.5) {
+        Conversion(theirs, ours)
+      } else {
+        Conversion(ours, theirs)
+      }
+
+      exact = exact.times(number(ours)).over(number(theirs))
+    }
+
+    line.written = @write(exact)
+  }
+
+  sign = if @rng.chance(0.6) { 1 } else { -1 }
+  @move(sign, exact, line.written)
+  @true_balance = @true_balance.plus(exact.times(int(sign)))
+  @entries.push(if sign > 0 { :charge(line) } else { :credit(line) })
+}
+
+fn Clerk.add_discount(edit self) {
+  off = @any(@money)
+  per = off.plus(@any(@money, Int(off.is_zero())))
+  rate = number(off).over(number(per))
+  for edit note in @notes { note.effect = note.effect.minus(note.effect.times(rate)) }
+  @true_balance = @true_balance.minus(@true_balance.times(rate))
+
+  exact = @running.size().times(rate)
+  written = @write(exact)
+  @move(if @running.sign() < 0 { 1 } else { -1 }, exact, written)
+  @entries.push(:discount(Rate(off, per), written))
+}
+
+fn Clerk.add_total(edit self) {
+  written = if @rng.chance(0.6) {
+    @money.from_smallest(@running.above.magnitude)
+  } else {
+    @write(@running.size())
+  }
+
+  is_owed = (@running.sign() >= 0) == @rng.chance(0.9)
+  total = number(written).times(int(if is_owed { 1 } else { -1 }))
+  error = total.minus(@running)
+  judgment: Judgment = if error.sign() == 0 { :right } else { :wrong_under(@unit_of(error)) }
+  @notes.push(Note { judgment, should_be: @running, effect: error })
+  @running = total
+  @entries.push(:total(if is_owed { :owed } else { :in_favor }, written))
+}
+
+// Returns the symbol of the smallest unit in which the error isn't zero.
+fn Clerk.unit_of(self, error: Number) -> Text {
+  var count = error.size()
+  for index, base in reverse @money.bases() {
+    count = count.over(int(base))
+    if not count.equals(count.floor()) { return @money.symbols()[index + 1] }
+  }
+
+  @money.symbols()[0]
+}
+
+fn expect_agreement(seed: Int) {
+  var rng = random.new(seed)
+  money = if rng.chance(0.5) { sterling() } else { any_ladder(edit rng, "money") }
+  var clerk = Clerk { rng, money, step: int(1), running: int(0), true_balance: int(0) }
+  step: Amount? = if clerk.rng.chance(0.5) { clerk.any(money, 1) } else { none }
+  if step is some(amount) { clerk.step = number(amount) }
+  for _ in 0..clerk.rng.below(10) {
+    match clerk.rng.below(5) {
+      0 => clerk.add_total()
+      1 => clerk.add_discount()
+      else => clerk.add_line()
+    }
+  }
+
+  clerk.add_total()
+  report = Invoice { ladder: money, entries: clerk.entries, step }.check()
+  expect_figure(report.written_balance, clerk.running, true)
+  expect_figure(report.true_balance, clerk.true_balance, true)
+  expect report.findings.size == clerk.notes.size
+
+  var effects = int(0)
+  for index, note in clerk.notes {
+    finding = report.findings[index]
+    expect finding.number == index + 1 and finding.judgment == note.judgment
+    expect_figure(finding.should_be, note.should_be, clerk.entries[index] is :total(..))
+    expect shift(finding.effect).equals(note.effect)
+    expect (finding.effect is :unchanged) == (note.effect.sign() == 0)
+    effects = effects.plus(shift(finding.effect))
+  }
+
+  expect effects.equals(clerk.running.minus(clerk.true_balance))
+  expect report.passes() == not clerk.notes.any(note => note.judgment is :wrong | :wrong_under(_))
+  expect "{report}".lines().size == clerk.notes.count(note => note.judgment != :right) + 3
+}
+
+test "a report agrees with the clerk's notes" { expect_agreement(each(0..500)) }
+test "a report agrees with the clerk's notes, on any seed" (seed: Int) { expect_agreement(seed) }

@@ -1,5 +1,5 @@
 // Checks a stationer's invoice of the 1780s, whose clerk forgot a carry.
-import mixedunits { Conversion, Ladder, Rate }
+import mixedunits { Conversion, Invoice, Ladder, Line, Rate }
 
 fn main() {
   sterling = Ladder("sterling", "£", [("s", 20), ("d", 12)])
@@ -7,23 +7,38 @@ fn main() {
   guineas = Ladder("guineas", " gns", [("s", 21), ("d", 12)])
 
   volume = sterling.amount([0, 7, 6])
-  books = volume.times(13)
-  Console.print("13 volumes at {volume}: {books}")
+  books = Line { pricing: :count(13, volume), written: sterling.amount([4, 17, 6]) }
+  Console.print("1. 13 volumes at {volume}: {books.written}")
 
-  foolscap = paper.amount([2, 7, 12])
+  quantity = paper.amount([2, 7, 12])
   ream_price = sterling.of(17, "s")
-  cost = Rate(ream_price, paper.of(1, " reams")).price(foolscap)
-  Console.print("{foolscap} at {ream_price} a ream: {cost.amount}, and {cost.remainder}d over")
+  foolscap = Line {
+    pricing: :quantity(quantity, Rate(ream_price, paper.of(1, " reams"))),
+    written: sterling.amount([2, 0, 4]),
+  }
 
-  guinea = Conversion(guineas.of(1, " gns"), sterling.of(21, "s"))
-  atlas = guinea.convert(guineas.amount([3, 10, 6])).amount
-  Console.print("An atlas at three and a half guineas: {atlas}")
+  Console.print("2. {quantity} at {ream_price} a ream: {foolscap.written}")
 
-  working = sterling.working([books, cost.amount, atlas])
+  atlas = Line {
+    pricing: :count(1, guineas.amount([3, 10, 6])),
+    conversion: Conversion(guineas.of(1, " gns"), sterling.of(21, "s")),
+    written: sterling.amount([3, 13, 6]),
+  }
+
+  Console.print("3. An atlas at three and a half guineas: {atlas.written}")
+
+  total = sterling.amount([10, 10, 4])
+  Console.print("4. Total: {total}")
+
+  invoice = Invoice {
+    ladder: sterling,
+    entries: [:charge(books), :charge(foolscap), :charge(atlas), :total(:owed, total)],
+  }
+
+  Console.print("\n{invoice.check()}")
+
+  working = sterling.working([books.written, foolscap.written, atlas.written])
   Console.print("\n{working}")
-
-  written = sterling.amount([10, 10, 4])
-  Console.print("The clerk wrote {written}, which is {working.check(written)}.")
 
   split = working.total.divide(3)
   Console.print("Three partners owe {split.share} each, with {split.remainder} over.")

@@ -45,6 +45,13 @@ test "a credit that's too large lowers the balance" {
     == ["1 wrong, £0 10s 0d, lowered £0 1s 0d", "2 right, £0 11s 0d in_favor"]
 }
 
+// test/long_invoice.stet has these two lines 50,000 times over.
+test "a quire and 7 lb are both rounded, and the invoice passes" {
+  report = check([foolscap([0, 1, 0], lsd(0, 0, 10)), glue(lsd(0, 1, 6)), owed(lsd(0, 2, 4))])
+  expect report.findings.map(finding => finding.judgment) == [:rounded, :rounded, :right]
+  expect report.passes()
+}
+
 test "two rounded lines pass, though together they're more than a step out" {
   report = check([foolscap([0, 1, 0], lsd(0, 0, 11)), glue(lsd(0, 1, 7)), owed(lsd(0, 2, 6))])
   expect fields(report.true_balance) == "£0 2s 4d + 19/20 owed" and report.passes()

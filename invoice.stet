@@ -57,6 +57,8 @@ fn Invoice.findings(
   running_totals: [Integer],
   step: Nat,
 ) -> List<Finding> {
+  require changes.size == @entries.size, running_totals.size == @entries.size + 1
+
   var findings = List<Finding>(), share_left = Ratio.whole(Integer.from_int(1))
   for index, entry in reverse @entries {
     before = Ratio.whole(running_totals[index])

@@ -54,6 +54,9 @@ pub fn Entry.written(self) -> read Amount {
 
 // Returns what the entry should do to a balance on this ladder.
 fn Entry.change(self, money: Ladder) -> Change fails EntryError {
+  claim succeeds == @fits(money)
+  claim if succeeds { result.is_that_of(self, money) }
+
   money.check_fits(@written().ladder)
   match self {
     :charge(line) => :add(line.price(money))
@@ -62,6 +65,7 @@ fn Entry.change(self, money: Ladder) -> Change fails EntryError {
       money.check_fits(rate.price_ladder)
       money.check_fits(rate.quantity_ladder)
       left = rate.denominator.checked_sub(rate.numerator) else fail :discount_over_whole
+      proof rate.what_it_leaves()
       :scale(Ratio(left, rate.denominator))
     }
     :total(..) => :keep
@@ -72,6 +76,8 @@ fn Entry.change(self, money: Ladder) -> Change fails EntryError {
 type Change = add(Ratio) | scale(Ratio) | keep
 
 fn Change.applied_to(self, balance: Ratio) -> Ratio {
+  claim result.value() == @after(balance.value())
+
   match self {
     :add(price) => balance.plus(price)
     :scale(share) => balance.times(share)
@@ -81,7 +87,10 @@ fn Change.applied_to(self, balance: Ratio) -> Ratio {
 
 // Returns the clerk's running total after this entry, given the one before it.
 fn Entry.as_written(self, running: Integer) -> Integer {
+  claim result.value() == @running_after(running.value())
+
   written = @written().to_smallest().to_integer()
+  prove if running.negative { not running.magnitude.is_zero() }
   match self {
     :charge(_) => running.add(written)
     :credit(_) => running.sub(written)
@@ -93,6 +102,9 @@ fn Entry.as_written(self, running: Integer) -> Integer {
 
 // Returns the exact price, in the smallest unit of the invoice's ladder.
 fn Line.price(self, money: Ladder) -> Ratio fails EntryError {
+  claim succeeds == @fits(money)
+  claim if succeeds { result.value() == @exact_price(money) }
+
   match @pricing {
     :plain => @converted(@written.to_ratio(), @written.ladder, money)
     :count(count, each) => {

@@ -32,11 +32,32 @@ InvoiceError is Shown {
 // Judges each entry against the clerk's own running total, so that one slip doesn't make the totals
 // below it look wrong, and works out what the invoice truly comes to.
 pub fn Invoice.check(self) -> Report fails InvoiceError {
+  spec count = @entries.size
+  claim succeeds == (@step_fits() and @fits_up_to(count) and @entries.last() is some(:total(..)))
+
+  // A refusal names the first entry that doesn't fit.
+  claim if @step_fits() and not @fits_up_to(count) { fails :entry(..) }
+  claim if fails :entry(number, _) {
+    @fits_up_to(number - 1) and not @fits_up_to(number) and number <= count
+  }
+
+  claim if succeeds {
+    result.written_balance.shows(whole(@entries[count - 1].written_value()), @ladder)
+  }
+
+  claim if succeeds { result.true_balance.shows(@true_balance(count), @ladder) }
+
   step = @rounding_step()
   var changes = List<Change>(), running_totals: List<Integer> = [Integer.from_int(0)]
   var true_balance = Ratio.whole(Integer.from_int(0))
   for index, entry in @entries {
+    invariant @fits_up_to(index) and changes.size == index and running_totals.size == index + 1
+    invariant every at, earlier in changes { earlier.is_that_of(@entries[at], @ladder) }
+    invariant every at, total in running_totals { total.value() == @running_total(at) }
+    invariant true_balance.value() == @true_balance(index)
+
     change = entry.change(@ladder) catch error { fail :entry(index + 1, error) }
+    proof change.is_exact(entry, @ladder, true_balance.value())
     true_balance = change.applied_to(true_balance)
     changes.push(change)
     running_totals.push(entry.as_written(running_totals[index]))
@@ -80,6 +101,9 @@ fn Invoice.findings(
 
 // Returns the step as a count of the smallest unit.
 fn Invoice.rounding_step(self) -> Nat fails InvoiceError {
+  claim succeeds == @step_fits() and not fails :entry(..)
+  claim if succeeds { result.value() == @step_value() }
+
   step = @step else return Nat.from_u64(1)
   if not @ladder.is_same_as(step.ladder) { fail :step_ladder(@ladder.name(), step.ladder.name()) }
   if step.is_zero() { fail :zero_step }

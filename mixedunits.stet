@@ -14,11 +14,13 @@ part entry, invoice, report
 // These are only for the claims, and aren't built.
 part meaning, proofs/identity, proofs/words, proofs/reading, proofs/making, proofs/order
 part proofs/adding, proofs/column, proofs/figures, proofs/working
+part invoice_meaning, proofs/invoice
 
 import big { Integer, Nat }
 import unicode
 import ./packing/word { Base, Layout, Masks }
 import ./ratio { Ratio }
+import ./rational { fraction, whole }
 
 // Why a call on amounts was refused.
 pub type Refusal =

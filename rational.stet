@@ -164,6 +164,15 @@ pub proof fn identities(x: Rational) {
   reading_a_fraction(0, x.below * x.below)
 }
 
+pub proof fn signing(x: Rational) {
+  claim x.negated().negated() == x and (x == whole(0)) == (x.above == 0)
+
+  x.is_its_terms()
+  reading_a_fraction(x.above, x.below)
+  negating_a_fraction(x.above, x.below)
+  negating_a_fraction(-x.above, x.below)
+}
+
 pub proof fn commuting(x: Rational, y: Rational) {
   claim x.plus(y) == y.plus(x) and x.times(y) == y.times(x)
 }

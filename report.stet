@@ -37,6 +37,9 @@ fn Ladder.effect(self, shift: Ratio) -> Effect {
 }
 
 fn Ladder.balance(self, balance: Ratio) -> ExactFigure {
+  claim result.shows(balance.value(), self)
+
+  proof rational.signing(balance.value())
   Valuation { amount, remainder } = @size_of(balance)
   direction: Direction? = if balance.is_zero() {
     none
@@ -51,7 +54,11 @@ fn Ladder.balance(self, balance: Ratio) -> ExactFigure {
 
 // Returns this many of the smallest unit, without its sign.
 fn Ladder.size_of(self, number: Ratio) -> Valuation {
+  claim identical(result.amount.ladder, self)
+  claim with_fraction(result.amount, result.remainder) == number.value().size()
+
   Ratio { numerator, denominator } = number
+  proof rational.reading_a_fraction(numerator.value(), denominator.value())
   division = numerator.magnitude.div_rem(denominator) else panic("a denominator isn't zero")
   Valuation {
     amount: @from_smallest(division.quotient),

@@ -46,6 +46,10 @@ pub fn Invoice.check(self) -> Report fails InvoiceError {
   }
 
   claim if succeeds { result.true_balance.shows(@true_balance(count), @ladder) }
+  claim if succeeds {
+    result.findings.size == count
+      and every index, finding in result.findings { @has_finding(index, finding) }
+  }
 
   step = @rounding_step()
   var changes = List<Change>(), running_totals: List<Integer> = [Integer.from_int(0)]
@@ -79,19 +83,36 @@ fn Invoice.findings(
   step: Nat,
 ) -> List<Finding> {
   require changes.size == @entries.size, running_totals.size == @entries.size + 1
+  proved require @fits_up_to(@entries.size), step.value() == @step_value(), @step_fits()
+  proved require every at, change in changes { change.is_that_of(@entries[at], @ladder) }
+  proved require every at, total in running_totals { total.value() == @running_total(at) }
+
+  claim result.size == @entries.size and every at, finding in result { @has_finding(at, finding) }
 
   var findings = List<Finding>(), share_left = Ratio.whole(Integer.from_int(1))
   for index, entry in reverse @entries {
+    invariant findings.size == @entries.size - index and share_left.value() == @share_left(index)
+    invariant every at, found in findings { @has_finding(@entries.size - 1 - at, found) }
+
     before = Ratio.whole(running_totals[index])
     due = changes[index].applied_to(before)
     slip = Ratio.whole(running_totals[index + 1]).minus(due)
-    findings.push(Finding {
+    finding = Finding {
       number: index + 1,
       judgment: entry.judge(slip, step),
       should_be: entry.should_be(before, due),
       effect: @ladder.effect(slip.times(share_left)),
-    })
+    }
 
+    proof {
+      changes[index].is_exact(entry, @ladder, before.value())
+      entry.slip_is(@running_total(index), @ladder)
+      entry.slip_decides(finding.judgment, @running_total(index), step.value(), @ladder)
+      rational.identities(share_left.value())
+    }
+
+    prove @has_finding(index, finding)
+    findings.push(finding)
     if changes[index] is :scale(share) { share_left = share_left.times(share) }
   }
 
@@ -112,10 +133,23 @@ fn Invoice.rounding_step(self) -> Nat fails InvoiceError {
 
 // The slip is the running total that the entry left, less the one that it should have left.
 fn Entry.judge(self, slip: Ratio, step: Nat) -> Judgment {
+  claim if self is not :total(..) or slip.value().below == 1 {
+    @deserves(result, slip.value(), step.value())
+  }
+
   if slip.is_zero() { return :right }
   if self is :total(_, written) {
-    error = written.ladder.size_of(slip).amount
-    return :wrong_under(error.ladder.symbols()[error.smallest_unit_used()])
+    error = written.ladder.size_of(slip)
+    unit = error.amount.smallest_unit_used()
+    proof {
+      if slip.value().below == 1 {
+        has_no_remainder(error.amount, error.remainder, slip.value())
+      }
+
+      error.amount.names_its_unit(unit)
+    }
+
+    return :wrong_under(written.ladder.symbols()[unit])
   }
 
   steps = @written().to_smallest().div_rem(step) else panic("a step isn't zero")

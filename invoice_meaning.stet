@@ -125,3 +125,90 @@ pub spec fn ExactFigure.shows(self, balance: Rational, money: Ladder) -> Bool {
     and @value() == balance
     and (@direction is none) == (balance == whole(0))
 }
+
+// What should have been written, on this running total.
+pub spec fn Entry.exact(self, running: Int, money: Ladder) -> Rational {
+  match self {
+    :charge(line) | :credit(line) => line.exact_price(money)
+    :discount(rate, _) => whole(max(running, -running)).times(rate.value())
+    :total(..) => whole(running)
+  }
+}
+
+pub spec fn Entry.error(self, running: Int, money: Ladder) -> Rational {
+  whole(@written_value()).minus(@exact(running, money))
+}
+
+// Whether this count is a whole number of the symbol's unit, but not of the next larger one.
+pub spec fn Ladder.is_smallest_unit_in(self, count: Int, symbol: Text) -> Bool {
+  any unit in 0..@symbols().size {
+    @symbols()[unit] == symbol
+      and count % @unit_worth(unit) == 0
+      and (unit == 0 or count % @unit_worth(unit - 1) != 0)
+  }
+}
+
+pub spec fn Entry.deserves(self, judgment: Judgment, error: Rational, step: Int) -> Bool {
+  if error == whole(0) { return judgment is :right }
+  if self is :total(_, written) {
+    :wrong_under(symbol) = judgment else return false
+    return error.below == 1 and written.ladder.is_smallest_unit_in(error.size().above, symbol)
+  }
+
+  is_rounded = step > 0 and @written_value() % step == 0 and error.is_within(step)
+  if is_rounded { judgment is :rounded } else { judgment is :wrong }
+}
+
+// The share of a balance that's left after this entry's discount, if it is one.
+pub spec fn Entry.share_left(self) -> Rational {
+  if self is :discount(rate, _) { whole(1).minus(rate.value()) } else { whole(1) }
+}
+
+// The share that's left after all the discounts from this index on.
+pub spec fn Invoice.share_left(self, index: Int) -> Rational {
+  decreases max(@entries.size - index, 0)
+
+  entry = @entries.get(index) else return whole(1)
+  @share_left(index + 1).times(entry.share_left())
+}
+
+// How far the entry's error raised the running total.
+pub spec fn Entry.slip(self, running: Int, money: Ladder) -> Rational {
+  opaque
+  @error(running, money).times(whole(@sign(running)))
+}
+
+pub spec fn Effect.value(self) -> Rational {
+  match self {
+    :unchanged => whole(0)
+    :raised(by) => with_fraction(by.amount, by.remainder)
+    :lowered(by) => with_fraction(by.amount, by.remainder).negated()
+  }
+}
+
+pub spec fn Effect.shows(self, shift: Rational, money: Ladder) -> Bool {
+  if @value() != shift { return false }
+  if self is :raised(by) | :lowered(by) {
+    shift != whole(0) and identical(by.amount.ladder, money)
+  } else {
+    true
+  }
+}
+
+// Whether the figure is what this entry should have been written as.
+pub spec fn ExactFigure.corrects(self, entry: Entry, running: Int, money: Ladder) -> Bool {
+  exact = entry.exact(running, money)
+  if entry is :total(..) { return @shows(exact, money) }
+  identical(@amount.ladder, money) and @value() == exact and @direction is none
+}
+
+// Whether this is the right finding for the entry at this index.
+pub spec fn Invoice.has_finding(self, index: Int, finding: Finding) -> Bool {
+  opaque
+  entry = @entries.get(index) else return false
+  running = @running_total(index)
+  finding.number == index + 1
+    and entry.deserves(finding.judgment, entry.error(running, @ladder), @step_value())
+    and finding.should_be.corrects(entry, running, @ladder)
+    and finding.effect.shows(entry.slip(running, @ladder).times(@share_left(index + 1)), @ladder)
+}

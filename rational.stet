@@ -9,6 +9,7 @@ pub spec fn fraction(above: Int, below: Int) -> Rational {
   opaque
 
   claim if below > 0 { result.above * below == above * result.below }
+  claim if above >= 0 { result.above >= 0 }
 
   terms = reduced(above, max(below, 1))
   proof equal_when_reduced(terms.0, terms.1, above, max(below, 1))
@@ -24,6 +25,9 @@ pub spec fn Rational.plus(self, other: Rational) -> Rational {
 
 pub spec fn Rational.times(self, other: Rational) -> Rational {
   opaque
+
+  claim if @above >= 0 and other.above >= 0 { result.above >= 0 }
+
   fraction(@above * other.above, @below * other.below)
 }
 
@@ -123,6 +127,20 @@ pub proof fn negating_a_fraction(above: Int, below: Int) {
   claim fraction(above, below).negated() == fraction(-above, below)
 
   multiplying_fractions(above, below, -1, 1)
+}
+
+pub proof fn subtracting_fractions(a: Int, b: Int, c: Int, d: Int) {
+  require b > 0, d > 0
+  claim fraction(a, b).minus(fraction(c, d)) == fraction(a * d - c * b, b * d)
+
+  negating_a_fraction(c, d)
+  adding_fractions(a, b, -c, d)
+}
+
+pub proof fn whole_numbers(number: Int) {
+  claim whole(number).above == number and whole(number).below == 1
+
+  unfold reduced(number, 1) 2
 }
 
 // A fraction's sign and size can be read from any of its terms.

@@ -31,6 +31,9 @@ pub type Effect = unchanged | raised(by: Valuation) | lowered(by: Valuation)
 pub data ExactFigure { amount: Amount, remainder: Fraction, direction: Direction? }
 
 fn Ladder.effect(self, shift: Ratio) -> Effect {
+  claim result.shows(shift.value(), self)
+
+  proof rational.signing(shift.value())
   if shift.is_zero() { return :unchanged }
   by = @size_of(shift)
   if shift.is_negative() { :lowered(by) } else { :raised(by) }

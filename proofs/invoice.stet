@@ -1,11 +1,6 @@
 // Shows that checking an invoice follows the rules in invoice_meaning.stet.
 part of mixedunits
 
-// The share of a balance that's left after this entry's discount, if it is one.
-spec fn Entry.share_left(self) -> Rational {
-  if self is :discount(rate, _) { whole(1).minus(rate.value()) } else { whole(1) }
-}
-
 spec fn Change.is_that_of(self, entry: Entry, money: Ladder) -> Bool {
   opaque
   match entry {

@@ -51,6 +51,11 @@ pub fn Invoice.check(self) -> Report fails InvoiceError {
       and every index, finding in result.findings { @has_finding(index, finding) }
   }
 
+  // A wrong entry never passes, whatever the balances are, and nothing else stops an invoice.
+  claim if succeeds {
+    result.passes() == every index in 0..count { @is_fair(index) }
+  }
+
   step = @rounding_step()
   var changes = List<Change>(), running_totals: List<Integer> = [Integer.from_int(0)]
   var true_balance = Ratio.whole(Integer.from_int(0))
@@ -68,8 +73,16 @@ pub fn Invoice.check(self) -> Report fails InvoiceError {
   }
 
   if @entries.last() is not some(:total(..)) { fail :no_final_total }
+  findings = @findings(changes, running_totals, step)
+  proof @effects_add_up(findings, 0)
+  prove every index in 0..count {
+    (findings[index].judgment is :right | :rounded) == @is_fair(index)
+  } by {
+    @judging_fairly(index, findings[index])
+  }
+
   Report {
-    findings: @findings(changes, running_totals, step),
+    findings,
     written_balance: @ladder.balance(Ratio.whole(running_totals[@entries.size])),
     true_balance: @ladder.balance(true_balance),
   }

@@ -212,3 +212,22 @@ pub spec fn Invoice.has_finding(self, index: Int, finding: Finding) -> Bool {
     and finding.should_be.corrects(entry, running, @ladder)
     and finding.effect.shows(entry.slip(running, @ladder).times(@share_left(index + 1)), @ladder)
 }
+
+pub spec fn sum_of_effects(findings: [Finding]) -> Rational {
+  first = findings.first() else return whole(0)
+  first.effect.value().plus(sum_of_effects(findings[1..]))
+}
+
+// Whether a buyer would have no cause to complain of the entry at this index: a total is just what
+// was above it, and anything else is exact, or is whole steps and less than one of them out.
+pub spec fn Invoice.is_fair(self, index: Int) -> Bool {
+  entry = @entries.get(index) else return false
+  running = @running_total(index)
+  if entry is :total(..) { return entry.written_value() == running }
+  exact = entry.exact(running, @ladder)
+  step = @step_value()
+  whole(entry.written_value()) == exact
+    or (step > 0
+      and entry.written_value() % step == 0
+      and entry.error(running, @ladder).is_within(step))
+}

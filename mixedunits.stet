@@ -14,7 +14,7 @@ part entry, invoice, report
 // These are only for the claims, and aren't built.
 part meaning, proofs/identity, proofs/words, proofs/reading, proofs/making, proofs/order
 part proofs/adding, proofs/column, proofs/figures, proofs/working
-part invoice_meaning, proofs/invoice, proofs/findings
+part invoice_meaning, proofs/invoice, proofs/findings, proofs/effects
 
 import big { Integer, Nat }
 import unicode

@@ -227,3 +227,44 @@ pub proof fn distributing(x: Rational, y: Rational, z: Rational) {
     b * f * (d * f),
   )
 }
+
+pub proof fn having_no_difference(x: Rational, y: Rational) {
+  claim (x.minus(y) == whole(0)) == (x == y)
+
+  identities(x)
+  identities(y)
+  regrouping_a_sum(x, y.negated(), y)
+  commuting(y, y.negated())
+  commuting(y, whole(0))
+}
+
+pub proof fn going_by_way_of(x: Rational, y: Rational, z: Rational) {
+  claim x.minus(z) == y.minus(z).plus(x.minus(y))
+
+  commuting(y.minus(z), x.minus(y))
+  regrouping_a_sum(x.minus(y), y, z.negated())
+  regrouping_a_sum(x, y.negated(), y)
+  commuting(y, y.negated())
+  identities(x)
+  identities(y)
+}
+
+pub proof fn shifting_a_difference(x: Rational, y: Rational, by: Rational) {
+  claim x.plus(by).minus(y.plus(by)) == x.minus(y)
+
+  distributing(y, by, whole(-1))
+  commuting(y.negated(), by.negated())
+  regrouping_a_sum(x.plus(by), by.negated(), y.negated())
+  regrouping_a_sum(x, by, by.negated())
+  identities(x)
+  identities(by)
+}
+
+pub proof fn scaling_a_difference(x: Rational, y: Rational, by: Rational) {
+  claim x.times(by).minus(y.times(by)) == x.minus(y).times(by)
+
+  distributing(x, y.negated(), by)
+  regrouping_a_product(y, whole(-1), by)
+  regrouping_a_product(y, by, whole(-1))
+  commuting(by, whole(-1))
+}

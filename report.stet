@@ -9,6 +9,8 @@ pub type Report {
   // What the entries come to with no slip and no rounding.
   pub readonly true_balance: ExactFigure,
 }
+  // The effects add up to exactly the written balance less the true one.
+  claim sum_of_effects(@findings) == @written_balance.value().minus(@true_balance.value())
 
 // Whether no entry is wrong. The balances may still differ, by rounding.
 pub fn Report.passes(self) -> Bool {

@@ -1,0 +1,89 @@
+// Shows that the findings' effects add up, and that only a fair invoice passes.
+part of mixedunits
+
+// How far the clerk is from the truth, after the first `count` entries.
+spec fn Invoice.gap(self, count: Int) -> Rational {
+  whole(@running_total(count)).minus(@true_balance(count))
+}
+
+// An entry discounts the gap, if it's a discount, and then adds its own slip.
+proof fn Invoice.widening_the_gap(self, index: Int) {
+  require 0 <= index < @entries.size, @entries[index].fits(@ladder)
+
+  spec entry = @entries[index]
+  spec running = @running_total(index)
+  claim @gap(index + 1) == @gap(index).times(entry.share_left()).plus(entry.slip(running, @ladder))
+
+  entry.slip_is(running, @ladder)
+  entry.keeps_a_difference(whole(running), @true_balance(index), @ladder)
+  rational.going_by_way_of(
+    whole(@running_total(index + 1)),
+    entry.exactly_after(whole(running), @ladder),
+    @true_balance(index + 1),
+  )
+}
+
+proof fn Entry.keeps_a_difference(self, x: Rational, y: Rational, money: Ladder) {
+  claim @exactly_after(x, money).minus(@exactly_after(y, money)) == x.minus(y).times(@share_left())
+
+  rational.identities(x.minus(y))
+  match self {
+    :charge(line) => rational.shifting_a_difference(x, y, line.exact_price(money))
+    :credit(line) => rational.shifting_a_difference(x, y, line.exact_price(money).negated())
+    :discount(rate, _) => {
+      taking_off(x, rate.value())
+      taking_off(y, rate.value())
+      rational.scaling_a_difference(x, y, @share_left())
+    }
+    :total(..) => {}
+  }
+}
+
+// What's left of the gap at any entry, and the effects from there on, make up the final gap.
+proof fn Invoice.effects_add_up(self, findings: [Finding], index: Int) {
+  require @fits_up_to(@entries.size), findings.size == @entries.size, 0 <= index <= findings.size
+  require every at, finding in findings { @has_finding(at, finding) }
+  decreases findings.size - index
+
+  claim @gap(index).times(@share_left(index)).plus(sum_of_effects(findings[index..]))
+    == @gap(findings.size)
+  claim if index == 0 { sum_of_effects(findings) == @gap(findings.size) }
+
+  if index == findings.size {
+    rational.identities(@gap(index))
+  } else {
+    entry = @entries[index]
+    (own, below) = (entry.share_left(), @share_left(index + 1))
+    slip = entry.slip(@running_total(index), @ladder)
+    rest = sum_of_effects(findings[index + 1..])
+    prove @has_finding(index, findings[index])
+    prove findings[index].effect.value() == slip.times(below)
+    prove findings[index..][1..] == findings[index + 1..]
+    prove sum_of_effects(findings[index..]) == slip.times(below).plus(rest)
+    @effects_add_up(findings, index + 1)
+    @widening_the_gap(index)
+    rational.distributing(@gap(index).times(own), slip, below)
+    rational.regrouping_a_product(@gap(index), own, below)
+    rational.commuting(own, below)
+    rational.regrouping_a_sum(@gap(index).times(@share_left(index)), slip.times(below), rest)
+  }
+
+  if index == 0 {
+    rational.identities(whole(0))
+    rational.identities(@share_left(0))
+    rational.identities(sum_of_effects(findings))
+    rational.commuting(whole(0), @share_left(0))
+    rational.commuting(whole(0), sum_of_effects(findings))
+    prove findings[0..] == findings
+  }
+}
+
+proof fn Invoice.judging_fairly(self, index: Int, finding: Finding) {
+  require @has_finding(index, finding)
+  claim (finding.judgment is :right | :rounded) == @is_fair(index)
+
+  (entry, running) = (@entries[index], @running_total(index))
+  rational.having_no_difference(whole(entry.written_value()), entry.exact(running, @ladder))
+  rational.whole_numbers(entry.written_value())
+  rational.whole_numbers(running)
+}

@@ -61,9 +61,11 @@ pub fn Invoice.check(self) -> Report fails InvoiceError {
   var true_balance = Ratio.whole(Integer.from_int(0))
   for index, entry in @entries {
     invariant @fits_up_to(index) and changes.size == index and running_totals.size == index + 1
+    invariant true_balance.value() == @true_balance(index)
+
+    // These two are what `findings` relies on.
     invariant every at, earlier in changes { earlier.is_that_of(@entries[at], @ladder) }
     invariant every at, total in running_totals { total.value() == @running_total(at) }
-    invariant true_balance.value() == @true_balance(index)
 
     change = entry.change(@ladder) catch error { fail :entry(index + 1, error) }
     proof change.is_exact(entry, @ladder, true_balance.value())

@@ -33,14 +33,12 @@ pub fn Ratio.whole(take number: Integer) -> Ratio {
 pub fn Ratio.is_zero(self) -> Bool {
   claim result == (@value() == rational.whole(0))
 
-  proof rational.reading_a_fraction(@numerator.value(), @denominator.value())
   @numerator.is_zero()
 }
 
 pub fn Ratio.is_negative(self) -> Bool {
   claim result == (@value().above < 0)
 
-  proof rational.reading_a_fraction(@numerator.value(), @denominator.value())
   prove if @numerator.negative { not @numerator.magnitude.is_zero() }
   @numerator.negative
 }

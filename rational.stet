@@ -62,10 +62,7 @@ proof fn scaling_is_reduced(above: Int, below: Int, factor: Int) {
 
   if below > 0 {
     (quotient, rest) = (above.floor_div(below), above.floor_mod(below))
-    scaling_keeps_order(rest, below, factor)
     scaling_keeps_order((above * factor).floor_div(below * factor), quotient, below * factor)
-    prove (above * factor).floor_div(below * factor) == quotient
-    prove (above * factor).floor_mod(below * factor) == rest * factor
     scaling_is_reduced(below, rest, factor)
   }
 }
@@ -92,8 +89,6 @@ pub proof fn adding_fractions(a: Int, b: Int, c: Int, d: Int) {
   claim fraction(a, b).plus(fraction(c, d)) == fraction(a * d + c * b, b * d)
 
   (x, y) = (fraction(a, b), fraction(c, d))
-  multiply_both_sides(x.above * b, a * x.below, y.below * d)
-  multiply_both_sides(y.above * d, c * y.below, x.below * b)
   fractions_are_equal(
     x.above * y.below + y.above * x.below,
     x.below * y.below,
@@ -108,7 +103,6 @@ pub proof fn adding_over_less(a: Int, b: Int, c: Int, d: Int, for_d: Int, for_b:
   claim fraction(a, b).plus(fraction(c, d)) == fraction(a * for_b + c * for_d, b * for_b)
 
   adding_fractions(a, b, c, d)
-  multiply_both_sides(for_d * d, b * for_b, c * b)
   fractions_are_equal(a * d + c * b, b * d, a * for_b + c * for_d, b * for_b)
 }
 
@@ -117,8 +111,6 @@ pub proof fn multiplying_fractions(a: Int, b: Int, c: Int, d: Int) {
   claim fraction(a, b).times(fraction(c, d)) == fraction(a * c, b * d)
 
   (x, y) = (fraction(a, b), fraction(c, d))
-  multiply_both_sides(x.above * b, a * x.below, y.above * d)
-  multiply_both_sides(y.above * d, c * y.below, a * x.below)
   fractions_are_equal(x.above * y.above, x.below * y.below, a * c, b * d)
 }
 
@@ -139,8 +131,6 @@ pub proof fn subtracting_fractions(a: Int, b: Int, c: Int, d: Int) {
 
 pub proof fn whole_numbers(number: Int) {
   claim whole(number).above == number and whole(number).below == 1
-
-  unfold reduced(number, 1) 2
 }
 
 // A fraction's sign and size can be read from any of its terms.
@@ -154,7 +144,6 @@ pub proof fn reading_a_fraction(above: Int, below: Int) {
   claim x.size() == fraction(max(above, -above), below)
 
   negating_a_fraction(above, below)
-  if above == 0 { fractions_are_equal(0, below, 0, 1) }
 }
 
 pub proof fn bounding_a_fraction(above: Int, below: Int, distance: Int) {
@@ -163,9 +152,6 @@ pub proof fn bounding_a_fraction(above: Int, below: Int, distance: Int) {
 
   x = fraction(above, below)
   scaling_keeps_order(x.above, distance * x.below, below)
-  scaling_keeps_order(x.above, -distance * x.below, below)
-  scaling_keeps_order(above, distance * below, x.below)
-  scaling_keeps_order(above, -distance * below, x.below)
 }
 
 pub proof fn identities(x: Rational) {
@@ -173,7 +159,6 @@ pub proof fn identities(x: Rational) {
   claim x.times(whole(0)) == whole(0) and x.minus(x) == whole(0)
 
   x.is_its_terms()
-  adding_fractions(x.above, x.below, 0, 1)
   multiplying_fractions(x.above, x.below, 1, 1)
   multiplying_fractions(x.above, x.below, 0, 1)
   negating_a_fraction(x.above, x.below)
@@ -186,9 +171,7 @@ pub proof fn signing(x: Rational) {
   claim x.negated().negated() == x and (x == whole(0)) == (x.above == 0)
 
   x.is_its_terms()
-  reading_a_fraction(x.above, x.below)
   negating_a_fraction(x.above, x.below)
-  negating_a_fraction(-x.above, x.below)
 }
 
 pub proof fn commuting(x: Rational, y: Rational) {
@@ -199,7 +182,6 @@ pub proof fn regrouping_a_sum(x: Rational, y: Rational, z: Rational) {
   claim x.plus(y).plus(z) == x.plus(y.plus(z))
 
   x.is_its_terms()
-  z.is_its_terms()
   adding_fractions(x.above * y.below + y.above * x.below, x.below * y.below, z.above, z.below)
   adding_fractions(x.above, x.below, y.above * z.below + z.above * y.below, y.below * z.below)
 }
@@ -208,7 +190,6 @@ pub proof fn regrouping_a_product(x: Rational, y: Rational, z: Rational) {
   claim x.times(y).times(z) == x.times(y.times(z))
 
   x.is_its_terms()
-  z.is_its_terms()
   multiplying_fractions(x.above * y.above, x.below * y.below, z.above, z.below)
   multiplying_fractions(x.above, x.below, y.above * z.above, y.below * z.below)
 }
@@ -234,17 +215,13 @@ pub proof fn having_no_difference(x: Rational, y: Rational) {
   identities(x)
   identities(y)
   regrouping_a_sum(x, y.negated(), y)
-  commuting(y, y.negated())
-  commuting(y, whole(0))
 }
 
 pub proof fn going_by_way_of(x: Rational, y: Rational, z: Rational) {
   claim x.minus(z) == y.minus(z).plus(x.minus(y))
 
-  commuting(y.minus(z), x.minus(y))
   regrouping_a_sum(x.minus(y), y, z.negated())
   regrouping_a_sum(x, y.negated(), y)
-  commuting(y, y.negated())
   identities(x)
   identities(y)
 }
@@ -253,7 +230,6 @@ pub proof fn shifting_a_difference(x: Rational, y: Rational, by: Rational) {
   claim x.plus(by).minus(y.plus(by)) == x.minus(y)
 
   distributing(y, by, whole(-1))
-  commuting(y.negated(), by.negated())
   regrouping_a_sum(x.plus(by), by.negated(), y.negated())
   regrouping_a_sum(x, by, by.negated())
   identities(x)
@@ -266,5 +242,4 @@ pub proof fn scaling_a_difference(x: Rational, y: Rational, by: Rational) {
   distributing(x, y.negated(), by)
   regrouping_a_product(y, whole(-1), by)
   regrouping_a_product(y, by, whole(-1))
-  commuting(by, whole(-1))
 }

@@ -57,8 +57,6 @@ proof fn Invoice.effects_add_up(self, findings: [Finding], index: Int) {
     slip = entry.slip(@running_total(index), @ladder)
     rest = sum_of_effects(findings[index + 1..])
     prove @has_finding(index, findings[index])
-    prove findings[index].effect.value() == slip.times(below)
-    prove findings[index..][1..] == findings[index + 1..]
     prove sum_of_effects(findings[index..]) == slip.times(below).plus(rest)
     @effects_add_up(findings, index + 1)
     @widening_the_gap(index)
@@ -72,9 +70,6 @@ proof fn Invoice.effects_add_up(self, findings: [Finding], index: Int) {
     rational.identities(whole(0))
     rational.identities(@share_left(0))
     rational.identities(sum_of_effects(findings))
-    rational.commuting(whole(0), @share_left(0))
-    rational.commuting(whole(0), sum_of_effects(findings))
-    prove findings[0..] == findings
   }
 }
 
@@ -85,5 +80,4 @@ proof fn Invoice.judging_fairly(self, index: Int, finding: Finding) {
   (entry, running) = (@entries[index], @running_total(index))
   rational.having_no_difference(whole(entry.written_value()), entry.exact(running, @ladder))
   rational.whole_numbers(entry.written_value())
-  rational.whole_numbers(running)
 }

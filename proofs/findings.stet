@@ -58,11 +58,6 @@ proof fn Entry.slip_decides(self, judgment: Judgment, running: Int, step: Int, m
 
   error = @error(running, money)
   rational.identities(error)
-  rational.signing(error)
-  rational.signing(error.negated())
-  error.is_its_terms()
-  rational.negating_a_fraction(error.above, error.below)
-  rational.reading_a_fraction(-error.above, error.below)
   rational.bounding_a_fraction(-error.above, error.below, step)
   rational.subtracting_fractions(@written_value(), 1, running, 1)
   rational.whole_numbers(@written_value() - running)
@@ -106,11 +101,5 @@ proof fn Amount.names_its_unit(self, unit: Int) {
   if unit > 0 {
     @dividing_out_a_place(unit)
     scaling_keeps_order(@figure(unit), @ladder.definition.bases[unit - 1], worth)
-    division_is_unique(
-      @value(),
-      @ladder.unit_worth(unit - 1),
-      @count_of(unit - 1),
-      @figure(unit) * worth,
-    )
   }
 }

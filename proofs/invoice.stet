@@ -29,11 +29,8 @@ proof fn Change.is_exact(self, entry: Entry, money: Ladder, balance: Rational) {
 proof fn taking_off(balance: Rational, rate: Rational) {
   claim balance.minus(balance.times(rate)) == balance.times(whole(1).minus(rate))
 
-  rational.commuting(balance, whole(1).minus(rate))
   rational.distributing(whole(1), rate.negated(), balance)
-  rational.commuting(whole(1), balance)
   rational.identities(balance)
-  rational.commuting(rate.negated(), balance)
   rational.regrouping_a_product(balance, rate, whole(-1))
 }
 

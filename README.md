@@ -1,6 +1,6 @@
 # mixedunits
 
-A Stet package for exact arithmetic in units that don't go by tens, such as pounds, shillings and pence. You define a ladder of units. It totals, multiplies and divides amounts on it, prices one ladder's quantity at a rate in another, and shows the carries for checking a written sum.
+A Stet package for exact arithmetic in units that don't go by tens, such as pounds, shillings and pence. You define a ladder of units. It totals, multiplies and divides amounts on it, prices one ladder's quantity at a rate in another, shows the carries for checking a written sum, and checks a whole invoice as it was written.
 
 Add it to your program with `stet add PATH/TO/THIS/FOLDER books/mixedunits`.
 
@@ -26,7 +26,40 @@ fn main() {
 }
 ```
 
-demo/main.stet checks a whole invoice. To run it: `stet build demo/main.stet -o tmp/demo && tmp/demo`.
+## Checking an invoice
+
+```stet
+import books/mixedunits { Invoice, Ladder, Line, Rate }
+
+fn main() {
+  sterling = Ladder("sterling", "£", [("s", 20), ("d", 12)])
+  volume = sterling.amount([0, 7, 6])
+  shilling_in_the_pound = Rate(sterling.of(1, "s"), sterling.of(1, "£"))
+  invoice = Invoice {
+    ladder: sterling,
+    entries: [
+      :charge(Line { pricing: :count(13, volume), written: sterling.amount([4, 7, 6]) }),
+      :charge(Line { written: sterling.amount([5, 12, 6]) }),
+      :total(:owed, sterling.of(10, "£")),
+      :discount(shilling_in_the_pound, sterling.of(10, "s")),
+      :total(:owed, sterling.amount([9, 10, 0])),
+    ],
+  }
+
+  Console.print("{invoice.check()}")
+  // Entry 1 is wrong: it should be £4 17s 6d, and it lowered the balance by £0 9s 6d.
+  // The written balance is £9 10s 0d owed.
+  // The true balance is £9 19s 6d owed.
+  // The invoice doesn't pass.
+}
+```
+
+- An entry is a `:charge` or a `:credit` of a Line, a `:discount`, or a `:total` that's `:owed` or `:in_favor` of the buyer. The last has to be a total.
+- A Line's `pricing` is `:count(n, each)` or `:quantity(amount, rate)`. Without one, what's written is taken as right. A price on another ladder needs the line's `conversion`.
+- If the clerk rounds to more than one smallest unit, give the Invoice a `step`.
+- The report has `findings`, `written_balance`, `true_balance` and `passes()`. Each finding has its entry's `number`, a `judgment`, what it `should_be`, and its `effect` on the written balance. An exact figure has an `amount`, a `remainder` and, for a total or a balance that isn't zero, a `direction`.
+
+Each entry is judged against the clerk's own running total, so a slip is blamed once. NOTES.md has the rules in full. demo/main.stet checks an invoice with a rate and a conversion. To run it: `stet build demo/main.stet -o tmp/demo && tmp/demo`.
 
 ## Calls
 
@@ -45,14 +78,17 @@ demo/main.stet checks a whole invoice. To run it: `stet build demo/main.stet -o 
 | `Rate(price, per).price(quantity)` | Returns the price rounded down, and the fraction of the smallest unit that's left. |
 | `Conversion(one, other)` | Declares that amounts on two ladders are worth the same, for `conversion.convert(a)` and `a.plus_converted(b, conversion)`. Both return a remainder, as `price` does. |
 | `ladder.working(amounts)` | Returns a sum's `steps`, with their carries, and its `total`. `check(written)` judges a written total. |
+| `invoice.check()` | Returns a Report on a whole Invoice. |
 
-Amounts have no upper limit, and are never negative. A bad ladder fails with a `LadderError`, and any other bad input with a `Refusal`, except that `subtotal` panics on rows that aren't there, as a slice does.
+Amounts have no upper limit, and are never negative. A bad ladder fails with a `LadderError`, a bad invoice with an `InvoiceError`, and any other bad input with a `Refusal`, except that `subtotal` panics on rows that aren't there, as a slice does.
 
 ## How it works
 
 Each place has a field in a 64-bit word. Adding a bias of 2^width - base to each field makes it overflow exactly at its base, so one machine addition carries across them all (packing/word.stet). Pence and shillings take ten bits, and pounds take the rest. Longer ladders and larger amounts go on into more words. Multiplying, dividing and pricing go by way of the smallest unit.
 
 bench/main.stet times it. On one x86-64 machine, a million rows were totaled in about 2 ms in a Column, 15 ms in a list of amounts, and 8 ms as plain records of three Ints. A single sum, product, division or price took 20 to 60 ns.
+
+An invoice is worked out in exact fractions of the smallest unit (ratio.stet). One of 100,000 lines was checked in about 0.25 s, or 6 s when every line's rate was per a different quantity. Each discount lengthens the exact effects above it, so 100,000 rounded lines among 1,000 discounts took 0.4 s and 360 MB, with 3 s more to print.
 
 ## What's proved, and what's tested
 
@@ -64,18 +100,23 @@ These are proved for every ladder, and for amounts of any size:
 - **Remainders.** After `divide` or `divide_by_amount`, the answer and its remainder make up the whole, and the remainder is less than the divisor. After `price`, `convert` or `plus_converted`, the amount and its fraction come to the exact answer at the rate that was declared, and the fraction is less than 1. Its `is_zero` is right.
 - **Ladders.** A ladder is accepted exactly when its bases are at least 2 and no symbol is blank or repeated. Two ladders are the same exactly when their names, symbols and bases are. Every call that adds, subtracts, compares or divides two amounts refuses one on another ladder, except that `==` is just false. A refused `add` or `push` changes nothing. `plus_converted` accepts exactly the two ladders that its conversion was declared for.
 - **Workings.** Each step adds its own unit's figures and the carry from the step before, and writes the true total's figure. `check` passes the true total and no other. Otherwise it gives the exact difference, which way it goes, and the smallest unit whose figure is wrong.
+- **An invoice's findings.** Every entry gets the judgment, the exact figure and the effect that the rules give it, and a wrong total names the smallest unit in which its error isn't zero. The written balance is the last total, and the true balance is exactly what the lines and discounts come to.
+- **An invoice's effects** add up to exactly the written balance less the true one.
+- **Passing.** An invoice passes exactly when each total equals the running total, and each line and discount is exact or is rounded to the step. So slips that cancel never pass.
+- **Refusing an invoice.** It's refused exactly when its step or an entry doesn't fit, or it doesn't end in a total. If the step fits and some entry doesn't, the refusal names the first such entry.
 
 Each call that can fail is also proved to fail only when it should, and no index, shift or arithmetic in the package can go out of range.
 
-The proofs are about calls that return, so they say nothing of time or memory. They rely on the claims of Stet's `big` package. The terms that they use, such as what figures are worth, are defined in meaning.stet. The round trips are in proved.stet, and the lemmas are in proofs/ and packing/proofs/.
+The proofs are about calls that return, so they say nothing of time or memory. They rely on the claims of Stet's `big` package. The terms that they use, such as what figures are worth, are defined in meaning.stet, and an invoice's rules in invoice_meaning.stet. The round trips are in proved.stet, and the lemmas are in proofs/, packing/proofs/ and rational.stet.
 
 Only tested:
-- All printing: amounts and their currency signs, a working's table, fractions, verdicts and error messages.
+- All printing: amounts and their currency signs, a working's table, fractions, verdicts, an invoice's report and error messages.
 - That `lowest_terms` reduces a fraction as far as it can go, which rests on `big`'s unproved `gcd`.
-- Which `Refusal` or `LadderError` a refused call gives.
+- Which `Refusal` or `LadderError` a refused call gives, and the reason in an `InvoiceError`.
+- That an invoice of 100,000 lines is checked within a few seconds (test/long_invoice.stet).
 
 Checked on every call, with a panic if it's not so:
 - That the rows given to `subtotal` are there.
-- That `lowest_terms` divides by a true common factor. Given that, the numbers that it returns are proved to be worth the same as the remainder.
+- That `lowest_terms` and an invoice's fractions divide by a true common factor. Given that, the numbers that come out are proved to be worth the same.
 
-The tests also compare the arithmetic with a plain version in big numbers, on random ladders of up to 30 units and amounts of many words.
+The tests also compare the arithmetic with a plain version in big numbers, on random ladders of up to 30 units and amounts of many words, and compare reports with a plain version on random invoices.

@@ -1,5 +1,5 @@
-// An invoice's rules, as the claims state them. They share no code with the check itself. Money is
-// counted in the smallest unit, and is negative when it's in the buyer's favor.
+// An invoice's rules, as the claims state them. They share no arithmetic with the check itself.
+// Money is counted in the smallest unit, and is negative when it's in the buyer's favor.
 part of mixedunits
 
 pub type Rational = rational.Rational

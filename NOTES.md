@@ -1,8 +1,7 @@
 # Notes
 
 ## Open questions
-- **Does a conversion fit a line that's already priced on the invoice's ladder?** Here it's refused, even on a plain line, since the price was probably meant to be on the conversion's other ladder.
-- **Is a discount "more than the whole" by its rate, or by what was written?** Here only by its rate. One with a fair rate that's written as more than the running total is a wrong entry, and may turn the running total the other way.
+- **Whose effect is an error that's inherited from an earlier invoice?** A balance brought forward is judged against the earlier written balance, but the true balance takes in the earlier true one. Where those differ, rule 7 needs some finding to carry the difference. Here it's part of the effect of the balance brought forward. So one that's copied correctly is right and yet has an effect, and a miscopied one's effect is the miscopy and the inherited error together.
 
 ## Rules that must always hold
 1. Every place in a result is below its own base.
@@ -13,6 +12,8 @@
 6. The carries that are shown are those of a correct sum done by hand, and a wrong written total is never passed.
 7. The effects of an invoice's findings add up to exactly the written balance less the true one.
 8. An invoice with a wrong entry never passes, even when its slips cancel.
+9. An invoice with a miscopied balance never passes.
+10. An invoice with nothing brought forward gets the same report as it did before balances could be brought forward.
 
 ## Other rules that a user would notice
 - The largest unit has no base and no limit, so no result overflows.
@@ -21,7 +22,7 @@
 - An uncarried figure, such as £4 23s 6d, is refused by `amount`, and so gets no verdict or finding.
 - A space is part of a symbol. A unit that's defined as " reams" isn't found by `of(1, "reams")`, and one ladder may have both "s" and " s".
 - Asking a column to total rows that aren't there panics.
-- Remainders add up only within an invoice. Elsewhere each price or conversion returns its own.
+- Remainders add up only within an invoice, and through the balances that it brings forward. Elsewhere each price or conversion returns its own.
 - A base is a whole number. A step such as 5½ yards to the rod needs a smaller unit (11 half-yards), or two ladders and a conversion.
 - A ladder's symbols can't be blank or repeated.
 - An amount prints all of its places, even zeros. A symbol follows its figure with no space, except that £, ₤, $, €, ¥, ₹ and ƒ go in front. If a symbol has a numeral before any letter or slash, a × parts it from the figure, as in 3×1/4d or 3×8ths.
@@ -34,13 +35,18 @@
 ### Invoices
 - An invoice has one money ladder, and entries numbered from 1, each with the amount that the clerk wrote on that ladder.
 - A line is a charge or a credit. Its exact price is a quantity at a rate, a count at a price each, or else what was written. A price on another ladder goes through the line's conversion, and nothing is rounded on the way.
+- A conversion on a line that's already priced on the invoice's ladder is refused, even on a plain line.
 - A discount's rate is within the invoice's ladder, and applies to the running total. It's a charge if that's in the buyer's favor, and otherwise a credit, even on zero.
+- A discount is more than the whole only by its rate. One with a fair rate that's written as more than the running total is a wrong entry, and may turn the running total the other way.
 - A total is owed or in the buyer's favor, and zero is the same both ways. Totals may come anywhere. The last entry must be one, and is the written balance.
-- The running total starts at zero. A line or a discount moves it by its written amount, and a written total replaces it.
-- A line is judged against its exact price, a discount against its rate on the running total, and a total against the running total.
+- A balance brought forward repeats an earlier invoice's balance, and is owed or in the buyer's favor, with zero the same both ways. It may come anywhere but last, an invoice may have several, and discounts below it apply to it.
+- The earlier invoice has to be on the same ladder. It may have another step, bring balances forward itself, or not pass. Nothing checks that a balance is brought forward only once.
+- The running total starts at zero. A line, a discount or a balance brought forward moves it by its written amount, and a written total replaces it.
+- A line is judged against its exact price, a discount against its rate on the running total, a total against the running total, and a balance brought forward against the earlier invoice's written balance.
 - A line or a discount that isn't exact is rounded if it's written as a whole number of steps, and less than one step from exact. Otherwise it's wrong. The step is one smallest unit unless the caller gives another amount.
-- A total is never rounded. A wrong one names the smallest unit in which its error isn't zero, and the error counts direction, so 9s 6d written the wrong way is 19s out.
+- A total or a balance brought forward is never rounded. A wrong one names the smallest unit in which its error isn't zero, and the error counts direction, so 9s 6d written the wrong way is 19s out.
 - A finding gives exactly what should have been written, and its effect on the written balance, after the rates of all the discounts below it. To raise the balance is to move it against the buyer, even if it's in the buyer's favor.
-- The true balance is what the lines and discounts come to with no slip and no rounding. An invoice passes when no entry is wrong.
-- A printed report has a line for each entry that isn't right, then both balances and whether it passes. A figure of less than one smallest unit prints as its fraction alone, as in 1/2d, and a zero has no direction. A × parts a fraction from a symbol that has a slash, as in 1/2×/4d.
-- An invoice is refused for a step that's zero or on another ladder. Failing that, it's refused for its first entry with a ladder or a conversion that doesn't fit, a negative count or a discount of more than the whole. Failing that, it's refused if it doesn't end in a total.
+- The effect of a balance brought forward is measured from the earlier invoice's true balance.
+- The true balance is what the lines, the discounts and the earlier invoices' true balances come to with no slip and no rounding. An invoice passes when none of its own entries is wrong.
+- A printed report has a line for each entry that isn't right or that has an effect, then both balances and whether it passes. A figure of less than one smallest unit prints as its fraction alone, as in 1/2d, and a zero has no direction. A × parts a fraction from a symbol that has a slash, as in 1/2×/4d.
+- An invoice is refused for a step that's zero or on another ladder. Failing that, it's refused for its first entry with a ladder, a conversion or an earlier invoice that doesn't fit, a negative count or a discount of more than the whole. Failing that, it's refused if it doesn't end in a total.

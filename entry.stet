@@ -10,6 +10,9 @@ pub type Entry =
   | discount(Rate, written: Amount)
   | total(Direction, written: Amount)
 
+  // The balance of an earlier invoice on the same ladder, as in "To account rendered".
+  | brought_forward(earlier: Report, Direction, written: Amount)
+
 // Whether a total or a balance is owed by the buyer, or is in the buyer's favor.
 pub type Direction = owed | in_favor
 
@@ -48,7 +51,7 @@ EntryError is Shown {
 pub fn Entry.written(self) -> read Amount {
   match self {
     :charge(line) | :credit(line) => line.written
-    :discount(_, written) | :total(_, written) => written
+    :discount(_, written) | :total(_, written) | :brought_forward(_, _, written) => written
   }
 }
 
@@ -69,6 +72,10 @@ fn Entry.change(self, money: Ladder) -> Change fails EntryError {
       :scale(Ratio(left, rate.denominator))
     }
     :total(..) => :keep
+    :brought_forward(earlier, ..) => {
+      money.check_fits(earlier.true_balance.amount.ladder)
+      :add(earlier.true_balance.to_ratio())
+    }
   }
 }
 
@@ -92,8 +99,8 @@ fn Entry.as_written(self, running: Integer) -> Integer {
   written = @written().to_smallest().to_integer()
   prove if running.negative { not running.magnitude.is_zero() }
   match self {
-    :charge(_) => running.add(written)
-    :credit(_) => running.sub(written)
+    :charge(_) | :brought_forward(_, :owed, _) => running.add(written)
+    :credit(_) | :brought_forward(_, :in_favor, _) => running.sub(written)
     :discount(..) => if running.negative { running.add(written) } else { running.sub(written) }
     :total(:owed, _) => written
     :total(:in_favor, _) => written.neg()
@@ -141,5 +148,14 @@ fn Ladder.check_fits(self, other: Ladder) fails EntryError {
 }
 
 fn Amount.to_ratio(self) -> Ratio { Ratio.whole(@to_smallest().to_integer()) }
+
+// It isn't reduced, since a balance's terms grow with each discount in a long account.
+fn ExactFigure.to_ratio(self) -> Ratio {
+  claim result.value() == @value()
+
+  (above, below) = @remainder.long_terms()
+  size = Ratio.unreduced(@amount.to_smallest().mul(below).add(above), below)
+  if @direction is some(:in_favor) { size.negated() } else { size }
+}
 
 fn Rate.to_ratio(self) -> Ratio { Ratio(@numerator, @denominator) }

@@ -111,10 +111,20 @@ fn Invoice.findings(
 
     before = Ratio.whole(running_totals[index])
     due = changes[index].applied_to(before)
-    slip = Ratio.whole(running_totals[index + 1]).minus(due)
+    after = Ratio.whole(running_totals[index + 1])
+    slip = after.minus(due)
+
+    // The slip of a balance brought forward includes any error in the earlier invoice. That's part
+    // of its effect, or the effects wouldn't add up, but the clerk only answers for the copying.
+    judgment = if entry is :brought_forward(earlier, ..) {
+      entry.judge(after.minus(before).minus(earlier.written_balance.to_ratio()), step)
+    } else {
+      entry.judge(slip, step)
+    }
+
     finding = Finding {
       number: index + 1,
-      judgment: entry.judge(slip, step),
+      judgment,
       should_be: entry.should_be(before, due),
       effect: @ladder.effect(slip.times(share_left)),
     }
@@ -146,14 +156,14 @@ fn Invoice.rounding_step(self) -> Nat fails InvoiceError {
   step.to_smallest()
 }
 
-// The slip is the running total that the entry left, less the one that it should have left.
+// The slip is the running total that the entry left, less the one that the clerk should have had.
 fn Entry.judge(self, slip: Ratio, step: Nat) -> Judgment {
-  claim if self is not :total(..) or slip.value().below == 1 {
+  claim if not @is_a_balance() or slip.value().below == 1 {
     @deserves(result, slip.value(), step.value())
   }
 
   if slip.is_zero() { return :right }
-  if self is :total(_, written) {
+  if self is :total(_, written) | :brought_forward(_, _, written) {
     error = written.ladder.size_of(slip)
     unit = error.amount.smallest_unit_used()
     proof {
@@ -175,6 +185,7 @@ fn Entry.judge(self, slip: Ratio, step: Nat) -> Judgment {
 fn Entry.should_be(self, before: Ratio, due: Ratio) -> ExactFigure {
   money = @written().ladder
   if self is :total(..) { return money.balance(due) }
+  if self is :brought_forward(earlier, ..) { return earlier.written_balance }
   Valuation { amount, remainder } = money.size_of(due.minus(before))
   ExactFigure { amount, remainder, direction: none }
 }

@@ -34,6 +34,8 @@ pub spec fn Entry.fits(self, money: Ladder) -> Bool {
       and rate.is_between(money, money)
       and rate.price_value() <= rate.per_value()
     :total(_, written) => written.ladder.is_same_as(money)
+    :brought_forward(earlier, _, written) =>
+      written.ladder.is_same_as(money) and earlier.written_balance.amount.ladder.is_same_as(money)
   }
 }
 
@@ -62,12 +64,16 @@ pub spec fn Line.exact_price(self, money: Ladder) -> Rational {
   price.times(fraction(conversion.declared_on(money), conversion.declared_on(@price_ladder())))
 }
 
-// What the clerk wrote. Only a total can be negative.
+// Whether it's written with a direction, and may not be rounded.
+pub spec fn Entry.is_a_balance(self) -> Bool { self is :total(..) | :brought_forward(..) }
+
+// What the clerk wrote. Only a balance can be negative.
 pub spec fn Entry.written_value(self) -> Int {
   match self {
     :charge(line) | :credit(line) => line.written.value()
-    :discount(_, written) | :total(:owed, written) => written.value()
-    :total(:in_favor, written) => -written.value()
+    :discount(_, written) => written.value()
+    :total(:owed, written) | :brought_forward(_, :owed, written) => written.value()
+    :total(:in_favor, written) | :brought_forward(_, :in_favor, written) => -written.value()
   }
 }
 
@@ -96,6 +102,7 @@ pub spec fn Entry.exactly_after(self, balance: Rational, money: Ladder) -> Ratio
     :credit(line) => balance.minus(line.exact_price(money))
     :discount(rate, _) => balance.minus(balance.times(rate.value()))
     :total(..) => balance
+    :brought_forward(earlier, ..) => balance.plus(earlier.true_balance.value())
   }
 }
 
@@ -132,6 +139,7 @@ pub spec fn Entry.exact(self, running: Int, money: Ladder) -> Rational {
     :charge(line) | :credit(line) => line.exact_price(money)
     :discount(rate, _) => whole(max(running, -running)).times(rate.value())
     :total(..) => whole(running)
+    :brought_forward(earlier, ..) => earlier.written_balance.value()
   }
 }
 
@@ -150,7 +158,7 @@ pub spec fn Ladder.is_smallest_unit_in(self, count: Int, symbol: Text) -> Bool {
 
 pub spec fn Entry.deserves(self, judgment: Judgment, error: Rational, step: Int) -> Bool {
   if error == whole(0) { return judgment is :right }
-  if self is :total(_, written) {
+  if self is :total(_, written) | :brought_forward(_, _, written) {
     :wrong_under(symbol) = judgment else return false
     return error.below == 1 and written.ladder.is_smallest_unit_in(error.size().above, symbol)
   }
@@ -172,9 +180,14 @@ pub spec fn Invoice.share_left(self, index: Int) -> Rational {
   @share_left(index + 1).times(entry.share_left())
 }
 
-// How far the entry's error raised the running total.
+// How far the entry's error raised the running total. For a balance brought forward, that includes
+// the error in the earlier invoice's written balance.
 pub spec fn Entry.slip(self, running: Int, money: Ladder) -> Rational {
   opaque
+  if self is :brought_forward(earlier, ..) {
+    return whole(@written_value()).minus(earlier.true_balance.value())
+  }
+
   @error(running, money).times(whole(@sign(running)))
 }
 
@@ -198,7 +211,7 @@ pub spec fn Effect.shows(self, shift: Rational, money: Ladder) -> Bool {
 // Whether the figure is what this entry should have been written as.
 pub spec fn ExactFigure.corrects(self, entry: Entry, running: Int, money: Ladder) -> Bool {
   exact = entry.exact(running, money)
-  if entry is :total(..) { return @shows(exact, money) }
+  if entry.is_a_balance() { return @shows(exact, money) }
   identical(@amount.ladder, money) and @value() == exact and @direction is none
 }
 
@@ -219,11 +232,16 @@ pub spec fn sum_of_effects(findings: [Finding]) -> Rational {
 }
 
 // Whether a buyer would have no cause to complain of the entry at this index: a total is just what
-// was above it, and anything else is exact, or is whole steps and less than one of them out.
+// was above it, a balance brought forward is just what the earlier invoice said, and anything else
+// is exact, or is whole steps and less than one of them out.
 pub spec fn Invoice.is_fair(self, index: Int) -> Bool {
   entry = @entries.get(index) else return false
   running = @running_total(index)
   if entry is :total(..) { return entry.written_value() == running }
+  if entry is :brought_forward(earlier, ..) {
+    return whole(entry.written_value()) == earlier.written_balance.value()
+  }
+
   exact = entry.exact(running, @ladder)
   step = @step_value()
   whole(entry.written_value()) == exact

@@ -128,12 +128,15 @@ pub fn Fraction.lowest_terms(self) -> (Nat, Nat) {
   claim result.0.value() * @denominator() == @numerator() * result.1.value()
   claim result.0.value() < result.1.value()
 
-  (numerator, denominator) = match @terms {
+  (numerator, denominator) = @long_terms()
+  ratio.cancel(numerator, denominator)
+}
+
+fn Fraction.long_terms(self) -> (Nat, Nat) {
+  match @terms {
     :short(above, below) => (Nat.from_u64(above), Nat.from_u64(below))
     :long(above, below) => (copy above, copy below)
   }
-
-  ratio.cancel(numerator, denominator)
 }
 
 // Prints as "3/4" or "0".

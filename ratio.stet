@@ -24,6 +24,13 @@ pub fn Ratio.new(numerator: Nat, denominator: Nat) -> Ratio {
   Ratio { numerator: above.to_integer(), denominator: below }
 }
 
+pub fn Ratio.unreduced(numerator: Nat, denominator: Nat) -> Ratio {
+  require not denominator.is_zero()
+  claim result.value() == fraction(numerator.value(), denominator.value())
+
+  Ratio { numerator: numerator.to_integer(), denominator }
+}
+
 pub fn Ratio.whole(take number: Integer) -> Ratio {
   claim result.value() == rational.whole((old number).value())
 

@@ -6,7 +6,7 @@ pub type Report {
   pub readonly findings: List<Finding>,
   pub readonly written_balance: ExactFigure,
 
-  // What the entries come to with no slip and no rounding.
+  // What the entries come to with no slip and no rounding, here or in an invoice brought forward.
   pub readonly true_balance: ExactFigure,
 }
   // The effects add up to exactly the written balance less the true one.
@@ -20,12 +20,13 @@ pub fn Report.passes(self) -> Bool {
 // The entry's number counts from 1.
 pub data Finding { number: Int, judgment: Judgment, should_be: ExactFigure, effect: Effect }
 
-// A line or a discount is `wrong`, but a total is `wrong_under` the symbol of the smallest unit in
-// which its error isn't zero, and is never rounded.
+// A line or a discount is `wrong`, but a total or a balance brought forward is `wrong_under` the
+// symbol of the smallest unit in which its error isn't zero, and is never rounded.
 pub type Judgment = right | rounded | wrong | wrong_under(Text)
 
 // What an entry's slip or rounding did to the written balance, after any discounts below it. To
-// raise it is to move it against the buyer, whichever way it stands.
+// raise it is to move it against the buyer, whichever way it stands. A balance brought forward also
+// has the effect of any error in the earlier invoice's balance, even if it's copied correctly.
 pub type Effect = unchanged | raised(by: Valuation) | lowered(by: Valuation)
 
 // An amount, and the part of one smallest unit that's left over. Only a total or a balance has a

@@ -36,6 +36,8 @@ proof fn Entry.keeps_a_difference(self, x: Rational, y: Rational, money: Ladder)
       rational.scaling_a_difference(x, y, @share_left())
     }
     :total(..) => {}
+    :brought_forward(earlier, ..) =>
+      rational.shifting_a_difference(x, y, earlier.true_balance.value())
   }
 }
 

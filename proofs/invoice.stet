@@ -8,6 +8,8 @@ spec fn Change.is_that_of(self, entry: Entry, money: Ladder) -> Bool {
     :credit(line) => self is :add(price) and price.value() == line.exact_price(money).negated()
     :discount(..) => self is :scale(share) and share.value() == entry.share_left()
     :total(..) => self is :keep
+    :brought_forward(earlier, ..) =>
+      self is :add(balance) and balance.value() == earlier.true_balance.value()
   }
 }
 

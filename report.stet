@@ -72,12 +72,15 @@ fn Ladder.size_of(self, number: Ratio) -> Valuation {
   }
 }
 
-// Prints a line for each entry that isn't right, then both balances and whether the invoice passes.
+// Prints a line for each entry that isn't right or that has an effect, then both balances and
+// whether the invoice passes.
 Report is Shown {
   fn text(self) -> Text {
     var text = ""
     for finding in @findings {
-      if finding.judgment is not :right { text.add("{finding}\n") }
+      if finding.judgment is not :right or finding.effect is not :unchanged {
+        text.add("{finding}\n")
+      }
     }
 
     text.add("The written balance is {@written_balance}.\n")
@@ -89,8 +92,11 @@ Report is Shown {
 
 Finding is Shown {
   fn text(self) -> Text {
-    if @judgment is :right { return "Entry {@number} is right." }
-    "Entry {@number} is {@judgment}: it should be {@should_be}, and it {@effect}."
+    match (@judgment, @effect) {
+      (:right, :unchanged) => "Entry {@number} is right."
+      (:right, _) => "Entry {@number} is right, but an earlier invoice's error {@effect}."
+      else => "Entry {@number} is {@judgment}: it should be {@should_be}, and it {@effect}."
+    }
   }
 }
 

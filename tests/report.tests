@@ -47,6 +47,25 @@ test "a report says when a figure is in the buyer's favor, and when a slip had n
     """
 }
 
+test "a report says when a balance is miscopied, and when a right one brings an error with it" {
+  exact = check([:credit(Line { written: lsd(1, 10, 0) }), in_favor(lsd(1, 10, 0))])
+  rounded = check([foolscap([2, 7, 12], lsd(2, 0, 4)), owed(lsd(2, 0, 4))])
+  report = check([
+    :brought_forward(exact, :in_favor, lsd(1, 10, 0)),
+    :brought_forward(exact, :owed, lsd(1, 10, 0)),
+    :brought_forward(rounded, :owed, lsd(2, 0, 4)),
+    owed(lsd(2, 0, 4)),
+  ])
+
+  expect "{report}" == """
+    Entry 2 is wrong under £: it should be £1 10s 0d in the buyer's favor, and it raised the balance by £3 0s 0d.
+    Entry 3 is right, but an earlier invoice's error lowered the balance by 1/2d.
+    The written balance is £2 0s 4d owed.
+    The true balance is £0 19s 7d and 1/2d in the buyer's favor.
+    The invoice doesn't pass.
+    """
+}
+
 // Prints three and a half of a ladder's only unit.
 fn three_and_a_half(symbol: Str) -> Text {
   ladder = Ladder("money", symbol, [])

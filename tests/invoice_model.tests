@@ -1,8 +1,8 @@
 // A clerk writes random invoices, and notes what's wrong with each entry as the ticket words it.
 // The notes are in plain unreduced fractions, and share no code with the package's.
 import big { Integer, Nat }
-import mixedunits { Amount, Conversion, Effect, Entry, ExactFigure, Fraction, Invoice, Judgment }
-import mixedunits { Ladder, Line, Pricing, Rate }
+import mixedunits { Amount, Conversion, Direction, Effect, Entry, ExactFigure, Fraction, Invoice }
+import mixedunits { Judgment, Ladder, Line, Pricing, Rate, Report }
 import random { Rng }
 import ./model { nat, worth }
 import ./samples { any_amount, any_ladder, any_up_to, sterling }
@@ -65,6 +65,9 @@ fn shift(effect: Effect) -> Number {
 }
 
 data Note { judgment: Judgment, should_be: Number, effect: Number }
+
+// An invoice's report, and the balances that the clerk noted for it.
+data Rendered { report: Report, written_balance: Number, true_balance: Number }
 
 data Clerk {
   rng: Rng,
@@ -159,20 +162,44 @@ fn Clerk.add_discount(edit self) {
   @entries.push(:discount(Rate(off, per), written))
 }
 
-fn Clerk.add_total(edit self) {
+// Copies a balance, usually correctly. The last of the three is what the copy is worth.
+fn Clerk.write_balance(edit self, balance: Number) -> (Direction, Amount, Number) {
   written = if @rng.chance(0.6) {
-    @money.from_smallest(@running.above.magnitude)
+    @money.from_smallest(balance.above.magnitude)
   } else {
-    @write(@running.size())
+    @write(balance.size())
   }
 
-  is_owed = (@running.sign() >= 0) == @rng.chance(0.9)
-  total = number(written).times(int(if is_owed { 1 } else { -1 }))
+  is_owed = (balance.sign() >= 0) == @rng.chance(0.9)
+  copied = number(written).times(int(if is_owed { 1 } else { -1 }))
+  (if is_owed { :owed } else { :in_favor }, written, copied)
+}
+
+fn Clerk.judge_balance(self, error: Number) -> Judgment {
+  if error.sign() == 0 { :right } else { :wrong_under(@unit_of(error)) }
+}
+
+fn Clerk.add_total(edit self) {
+  (direction, written, total) = @write_balance(@running)
   error = total.minus(@running)
-  judgment: Judgment = if error.sign() == 0 { :right } else { :wrong_under(@unit_of(error)) }
-  @notes.push(Note { judgment, should_be: @running, effect: error })
+  @notes.push(Note { judgment: @judge_balance(error), should_be: @running, effect: error })
   @running = total
-  @entries.push(:total(if is_owed { :owed } else { :in_favor }, written))
+  @entries.push(:total(direction, written))
+}
+
+fn Clerk.bring_forward(edit self, earlier: Rendered) {
+  (direction, written, copied) = @write_balance(earlier.written_balance)
+  miscopy = copied.minus(earlier.written_balance)
+  inherited = earlier.written_balance.minus(earlier.true_balance)
+  @notes.push(Note {
+    judgment: @judge_balance(miscopy),
+    should_be: earlier.written_balance,
+    effect: miscopy.plus(inherited),
+  })
+
+  @running = @running.plus(copied)
+  @true_balance = @true_balance.plus(earlier.true_balance)
+  @entries.push(:brought_forward(earlier.report, direction, written))
 }
 
 // Returns the symbol of the smallest unit in which the error isn't zero.
@@ -186,16 +213,20 @@ fn Clerk.unit_of(self, error: Number) -> Text {
   @money.symbols()[0]
 }
 
-fn expect_agreement(seed: Int) {
-  var rng = random.new(seed)
-  money = if rng.chance(0.5) { sterling() } else { any_ladder(edit rng, "money") }
+fn any_money(edit rng: Rng) -> Ladder {
+  if rng.chance(0.5) { sterling() } else { any_ladder(edit rng, "money") }
+}
+
+// Writes and checks one invoice, which may bring forward any of the earlier ones.
+fn render(take rng: Rng, money: Ladder, earlier: [Rendered]) -> Rendered {
   var clerk = Clerk { rng, money, step: int(1), running: int(0), true_balance: int(0) }
   step: Amount? = if clerk.rng.chance(0.5) { clerk.any(money, 1) } else { none }
   if step is some(amount) { clerk.step = number(amount) }
   for _ in 0..clerk.rng.below(10) {
-    match clerk.rng.below(5) {
+    match clerk.rng.below(if earlier.is_empty() { 5 } else { 7 }) {
       0 => clerk.add_total()
       1 => clerk.add_discount()
+      5 | 6 => clerk.bring_forward(earlier[clerk.rng.below(earlier.size)])
       else => clerk.add_line()
     }
   }
@@ -210,7 +241,8 @@ fn expect_agreement(seed: Int) {
   for index, note in clerk.notes {
     finding = report.findings[index]
     expect finding.number == index + 1 and finding.judgment == note.judgment
-    expect_figure(finding.should_be, note.should_be, clerk.entries[index] is :total(..))
+    has_direction = clerk.entries[index] is :total(..) | :brought_forward(..)
+    expect_figure(finding.should_be, note.should_be, has_direction)
     expect shift(finding.effect).equals(note.effect)
     expect (finding.effect is :unchanged) == (note.effect.sign() == 0)
     effects = effects.plus(shift(finding.effect))
@@ -218,8 +250,36 @@ fn expect_agreement(seed: Int) {
 
   expect effects.equals(clerk.running.minus(clerk.true_balance))
   expect report.passes() == not clerk.notes.any(note => note.judgment is :wrong | :wrong_under(_))
-  expect "{report}".lines().size == clerk.notes.count(note => note.judgment != :right) + 3
+  printed = clerk.notes.count(note => note.judgment != :right or note.effect.sign() != 0)
+  expect "{report}".lines().size == printed + 3
+  Rendered { report, written_balance: clerk.running, true_balance: clerk.true_balance }
+}
+
+fn expect_agreement(seed: Int) {
+  var rng = random.new(seed)
+  money = any_money(edit rng)
+  report = render(rng, money, []).report
+
+  // With nothing brought forward, a right entry is never printed.
+  expect "{report}".lines().size == report.findings.count(finding => finding.judgment != :right) + 3
+}
+
+fn expect_agreement_on_account(seed: Int) {
+  var rng = random.new(seed), account = List<Rendered>()
+  money = any_money(edit rng)
+  for _ in 0..4 {
+    rendered = render(random.new(rng.below(Int.max_value())), money, account)
+    account.push(rendered)
+  }
 }
 
 test "a report agrees with the clerk's notes" { expect_agreement(each(0..500)) }
 test "a report agrees with the clerk's notes, on any seed" (seed: Int) { expect_agreement(seed) }
+
+test "an account's reports agree with the clerk's notes" {
+  expect_agreement_on_account(each(0..150))
+}
+
+test "an account's reports agree with the clerk's notes, on any seed" (seed: Int) {
+  expect_agreement_on_account(seed)
+}

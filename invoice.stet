@@ -56,6 +56,11 @@ pub fn Invoice.check(self) -> Report fails InvoiceError {
     result.passes() == every index in 0..count { @is_fair(index) }
   }
 
+  // A miscopied balance never passes, whatever the step and the other entries are.
+  claim if succeeds and result.passes() {
+    every entry in @entries { not entry.is_miscopied() }
+  }
+
   step = @rounding_step()
   var changes = List<Change>(), running_totals: List<Integer> = [Integer.from_int(0)]
   var true_balance = Ratio.whole(Integer.from_int(0))
@@ -81,6 +86,12 @@ pub fn Invoice.check(self) -> Report fails InvoiceError {
     (findings[index].judgment is :right | :rounded) == @is_fair(index)
   } by {
     @judging_fairly(index, findings[index])
+  }
+
+  prove every index in 0..count {
+    if @is_fair(index) { not @entries[index].is_miscopied() }
+  } by {
+    @entries[index].copying_faithfully()
   }
 
   Report {
@@ -132,7 +143,12 @@ fn Invoice.findings(
     proof {
       changes[index].is_exact(entry, @ladder, before.value())
       entry.slip_is(@running_total(index), @ladder)
-      entry.slip_decides(finding.judgment, @running_total(index), step.value(), @ladder)
+      if entry is :brought_forward(..) {
+        entry.miscopy_is(@running_total(index), @ladder)
+      } else {
+        entry.slip_decides(finding.judgment, @running_total(index), step.value(), @ladder)
+      }
+
       rational.identities(share_left.value())
     }
 

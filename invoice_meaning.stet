@@ -249,3 +249,12 @@ pub spec fn Invoice.is_fair(self, index: Int) -> Bool {
       and entry.written_value() % step == 0
       and entry.error(running, @ladder).is_within(step))
 }
+
+// Whether it's a balance brought forward that doesn't read as the earlier invoice's written balance
+// does. Only a zero has no direction to get wrong.
+pub spec fn Entry.is_miscopied(self) -> Bool {
+  :brought_forward(earlier, direction, written) = self else return false
+  original = earlier.written_balance
+  written.value() != original.amount.value()
+    or (written.value() != 0 and original.direction != direction)
+}

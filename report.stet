@@ -12,6 +12,10 @@ pub type Report {
   // The effects add up to exactly the written balance less the true one.
   claim sum_of_effects(@findings) == @written_balance.value().minus(@true_balance.value())
 
+  // A later invoice relies on these two when it brings the balance forward.
+  claim @written_balance.shows(@written_balance.value(), @true_balance.amount.ladder)
+  claim @written_balance.value().below == 1
+
 // Whether no entry is wrong. The balances may still differ, by rounding.
 pub fn Report.passes(self) -> Bool {
   @findings.all(finding => finding.judgment is :right | :rounded)

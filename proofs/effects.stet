@@ -83,3 +83,26 @@ proof fn Invoice.judging_fairly(self, index: Int, finding: Finding) {
   rational.having_no_difference(whole(entry.written_value()), entry.exact(running, @ladder))
   rational.whole_numbers(entry.written_value())
 }
+
+// A copy that's worth the same as the earlier balance has its amount and its direction.
+proof fn Entry.copying_faithfully(self) {
+  claim if self is :brought_forward(earlier, ..)
+      and whole(@written_value()) == earlier.written_balance.value() {
+    not @is_miscopied()
+  }
+
+  :brought_forward(earlier, ..) = self else return
+  original = earlier.written_balance
+  if whole(@written_value()) != original.value() { return }
+  (above, below) = (
+    original.amount.value() * original.remainder.denominator() + original.remainder.numerator(),
+    original.remainder.denominator(),
+  )
+  rational.whole_numbers(@written_value())
+  rational.reading_a_fraction(@written_value(), 1)
+  rational.reading_a_fraction(above, below)
+  rational.negating_a_fraction(above, below)
+  rational.reading_a_fraction(-above, below)
+  has_no_remainder(original.amount, original.remainder, original.value())
+  rational.whole_numbers(max(@written_value(), -@written_value()))
+}

@@ -6,17 +6,31 @@ proof fn Entry.slip_is(self, running: Int, money: Ladder) {
 
   spec due = @exactly_after(whole(running), money)
   claim whole(@running_after(running)).minus(due) == @slip(running, money)
-  claim @exact(running, money)
-    == if self is :total(..) { due } else { due.minus(whole(running)).size() }
+  claim self is :brought_forward(..)
+    or @exact(running, money)
+      == if self is :total(..) { due } else { due.minus(whole(running)).size() }
 
   exact = @exact(running, money)
   rational.identities(exact)
   rational.identities(@error(running, money))
   if self is :discount(rate, _) { discounting(running, @sign(running), rate.value()) }
-  if self is not :total(..) {
+  if self is :brought_forward(earlier, ..) {
+    bringing_forward(running, @written_value(), earlier.true_balance.value())
+  }
+
+  if not @is_a_balance() {
     prove exact.above >= 0
     moving(running, @sign(running), @written_value(), exact)
   }
+}
+
+proof fn bringing_forward(running: Int, written: Int, balance: Rational) {
+  claim whole(running + written).minus(whole(running).plus(balance))
+    == whole(written).minus(balance)
+
+  rational.adding_fractions(written, 1, running, 1)
+  rational.commuting(whole(running), balance)
+  rational.shifting_a_difference(whole(written), balance, whole(running))
 }
 
 proof fn discounting(running: Int, sign: Int, rate: Rational) {
@@ -50,8 +64,24 @@ proof fn moving(running: Int, sign: Int, written: Int, exact: Rational) {
   rational.multiplying_fractions(written * b - a, b, sign, 1)
 }
 
-// An entry is judged by its error's size, and so can be by its slip.
+// A balance brought forward is judged by its miscopy, which is a whole number.
+proof fn Entry.miscopy_is(self, running: Int, money: Ladder) {
+  require self is :brought_forward(..)
+
+  spec original = @exact(running, money)
+  claim whole(@running_after(running)).minus(whole(running)).minus(original)
+    == @error(running, money)
+  claim @error(running, money).below == 1
+
+  original.is_its_terms()
+  rational.subtracting_fractions(@running_after(running), 1, running, 1)
+  rational.subtracting_fractions(@written_value(), 1, original.above, 1)
+  rational.whole_numbers(@written_value() - original.above)
+}
+
+// Any other entry is judged by its error's size, and so can be by its slip.
 proof fn Entry.slip_decides(self, judgment: Judgment, running: Int, step: Int, money: Ladder) {
+  require self is not :brought_forward(..)
   claim @deserves(judgment, @slip(running, money), step)
     == @deserves(judgment, @error(running, money), step)
   claim if self is :total(..) { @slip(running, money).below == 1 }

@@ -98,9 +98,6 @@ proof fn Entry.copying_faithfully(self) {
     original.amount.value() * original.remainder.denominator() + original.remainder.numerator(),
     original.remainder.denominator(),
   )
-  rational.whole_numbers(@written_value())
-  rational.reading_a_fraction(@written_value(), 1)
-  rational.reading_a_fraction(above, below)
   rational.negating_a_fraction(above, below)
   rational.reading_a_fraction(-above, below)
   has_no_remainder(original.amount, original.remainder, original.value())

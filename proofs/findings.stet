@@ -29,7 +29,6 @@ proof fn bringing_forward(running: Int, written: Int, balance: Rational) {
     == whole(written).minus(balance)
 
   rational.adding_fractions(written, 1, running, 1)
-  rational.commuting(whole(running), balance)
   rational.shifting_a_difference(whole(written), balance, whole(running))
 }
 

@@ -54,12 +54,48 @@ fn main() {
 }
 ```
 
-- An entry is a `:charge` or a `:credit` of a Line, a `:discount`, or a `:total` that's `:owed` or `:in_favor` of the buyer. The last has to be a total.
+- An entry is a `:charge` or a `:credit` of a Line, a `:discount`, a balance that's `:brought_forward`, or a `:total` that's `:owed` or `:in_favor` of the buyer. The last has to be a total.
 - A Line's `pricing` is `:count(n, each)` or `:quantity(amount, rate)`. Without one, what's written is taken as right. A price on another ladder needs the line's `conversion`.
 - If the clerk rounds to more than one smallest unit, give the Invoice a `step`.
 - The report has `findings`, `written_balance`, `true_balance` and `passes()`. Each finding has its entry's `number`, a `judgment`, what it `should_be`, and its `effect` on the written balance. An exact figure has an `amount`, a `remainder` and, for a total or a balance that isn't zero, a `direction`.
 
 Each entry is judged against the clerk's own running total, so a slip is blamed once. NOTES.md has the rules in full. demo/main.stet checks an invoice with a rate and a conversion. To run it: `stet build demo/main.stet -o tmp/demo && tmp/demo`.
+
+## Bringing a balance forward
+
+For an entry such as "To account rendered", give the earlier invoice's report, and the direction and the amount that the clerk wrote.
+
+```stet
+import books/mixedunits { Invoice, Ladder, Line }
+
+fn main() {
+  sterling = Ladder("sterling", "£", [("s", 20), ("d", 12)])
+  books = sterling.amount([4, 17, 6])
+  january = Invoice {
+    ladder: sterling,
+    entries: [:charge(Line { written: books }), :total(:owed, books)],
+  }.check()
+
+  february = Invoice {
+    ladder: sterling,
+    entries: [
+      :brought_forward(january, :owed, sterling.amount([4, 7, 6])),
+      :charge(Line { written: sterling.amount([0, 2, 6]) }),
+      :total(:owed, sterling.amount([4, 10, 0])),
+    ],
+  }.check()
+
+  Console.print("{february}")
+  // Entry 1 is wrong under s: it should be £4 17s 6d owed, and it lowered the balance by £0 10s 0d.
+  // The written balance is £4 10s 0d owed.
+  // The true balance is £5 0s 0d owed.
+  // The invoice doesn't pass.
+}
+```
+
+- The copy is judged against the earlier invoice's written balance, and is never rounded. The two invoices have to be on the same ladder.
+- The true balance takes in the earlier invoice's true balance, so the last report says what the whole account comes to. `passes()` is only about an invoice's own entries.
+- If the earlier invoice's two balances differ, that error is part of this entry's `effect`, so that the effects still add up. A correct copy then prints as "Entry 1 is right, but an earlier invoice's error lowered the balance by 1/2d."
 
 ## Calls
 
@@ -88,7 +124,7 @@ Each place has a field in a 64-bit word. Adding a bias of 2^width - base to each
 
 bench/main.stet times it. On one x86-64 machine, a million rows were totaled in about 2 ms in a Column, 15 ms in a list of amounts, and 8 ms as plain records of three Ints. A single sum, product, division or price took 20 to 60 ns.
 
-An invoice is worked out in exact fractions of the smallest unit (ratio.stet). One of 100,000 lines was checked in about 0.25 s, or 6 s when every line's rate was per a different quantity. Each discount lengthens the exact effects above it, so 100,000 rounded lines among 1,000 discounts took 0.4 s and 360 MB, with 3 s more to print.
+An invoice is worked out in exact fractions of the smallest unit (ratio.stet). One of 100,000 lines was checked in about 0.25 s, or 6 s when every line's rate was per a different quantity. Each discount lengthens the exact effects above it, so 100,000 rounded lines among 1,000 discounts took 0.4 s and 360 MB, with 3 s more to print. An account of 10,000 short invoices took 0.05 s, or 0.7 s with a discount and a rounded line on each.
 
 ## What's proved, and what's tested
 
@@ -100,10 +136,10 @@ These are proved for every ladder, and for amounts of any size:
 - **Remainders.** After `divide` or `divide_by_amount`, the answer and its remainder make up the whole, and the remainder is less than the divisor. After `price`, `convert` or `plus_converted`, the amount and its fraction come to the exact answer at the rate that was declared, and the fraction is less than 1. Its `is_zero` is right.
 - **Ladders.** A ladder is accepted exactly when its bases are at least 2 and no symbol is blank or repeated. Two ladders are the same exactly when their names, symbols and bases are. Every call that adds, subtracts, compares or divides two amounts refuses one on another ladder, except that `==` is just false. A refused `add` or `push` changes nothing. `plus_converted` accepts exactly the two ladders that its conversion was declared for.
 - **Workings.** Each step adds its own unit's figures and the carry from the step before, and writes the true total's figure. `check` passes the true total and no other. Otherwise it gives the exact difference, which way it goes, and the smallest unit whose figure is wrong.
-- **An invoice's findings.** Every entry gets the judgment, the exact figure and the effect that the rules give it, and a wrong total names the smallest unit in which its error isn't zero. The written balance is the last total, and the true balance is exactly what the lines and discounts come to.
+- **An invoice's findings.** Every entry gets the judgment, the exact figure and the effect that the rules give it, and a wrong total or balance brought forward names the smallest unit in which its error isn't zero. The written balance is the last total, and the true balance is exactly what the lines, the discounts and the earlier invoices' true balances come to.
 - **An invoice's effects** add up to exactly the written balance less the true one.
-- **Passing.** An invoice passes exactly when each total equals the running total, and each line and discount is exact or is rounded to the step. So slips that cancel never pass.
-- **Refusing an invoice.** It's refused exactly when its step or an entry doesn't fit, or it doesn't end in a total. If the step fits and some entry doesn't, the refusal names the first such entry.
+- **Passing.** An invoice passes exactly when each total equals the running total, each balance brought forward equals the earlier invoice's written balance, and each line and discount is exact or is rounded to the step. So slips that cancel never pass, and nor does a balance whose amount or direction is miscopied.
+- **Refusing an invoice.** It's refused exactly when its step or an entry doesn't fit, or it doesn't end in a total. A balance brought forward from another ladder doesn't fit. If the step fits and some entry doesn't, the refusal names the first such entry.
 
 Each call that can fail is also proved to fail only when it should, and no index, shift or arithmetic in the package can go out of range.
 
@@ -113,10 +149,11 @@ Only tested:
 - All printing: amounts and their currency signs, a working's table, fractions, verdicts, an invoice's report and error messages.
 - That `lowest_terms` reduces a fraction as far as it can go, which rests on `big`'s unproved `gcd`.
 - Which `Refusal` or `LadderError` a refused call gives, and the reason in an `InvoiceError`.
-- That an invoice of 100,000 lines is checked within a few seconds (test/long_invoice.stet).
+- That an invoice with nothing brought forward gets the same report as it did before that entry was added. Its findings and balances are proved to follow the same rules, but no claim compares the two versions.
+- That an invoice of 100,000 lines, or an account of 10,000 invoices, is checked within a few seconds (test/long_invoice.stet and test/long_account.stet).
 
 Checked on every call, with a panic if it's not so:
 - That the rows given to `subtotal` are there.
 - That `lowest_terms` and an invoice's fractions divide by a true common factor. Given that, the numbers that come out are proved to be worth the same.
 
-The tests also compare the arithmetic with a plain version in big numbers, on random ladders of up to 30 units and amounts of many words, and compare reports with a plain version on random invoices.
+The tests also compare the arithmetic with a plain version in big numbers, on random ladders of up to 30 units and amounts of many words, and compare reports with a plain version on random invoices and accounts.

@@ -133,13 +133,18 @@ These are proved for every ladder, and for amounts of any size:
 - **The smallest unit.** `to_smallest` returns what an amount's figures are worth, and converting there and back changes nothing, in either direction. `of` makes an amount worth exactly that many of its unit.
 - **Sums and products.** `plus`, `add`, `total`, `minus` and `times` are exact, and `compare`, `==` and `is_zero` go by what amounts are worth. That covers the biased addition and subtraction in every layout, and the carries from word to word.
 - **Columns.** A Column gives back the amounts that were pushed, and `total` and `subtotal` are their sums.
-- **Remainders.** After `divide` or `divide_by_amount`, the answer and its remainder make up the whole, and the remainder is less than the divisor. After `price`, `convert` or `plus_converted`, the amount and its fraction come to the exact answer at the rate that was declared, and the fraction is less than 1. Its `is_zero` is right.
+- **Remainders.** After `divide` or `divide_by_amount`, the answer and its remainder make up the whole, and the remainder is less than the divisor. After `price`, `convert` or `plus_converted`, the amount and its remainder come to the exact answer at the rate that was declared. That remainder is less than one smallest unit, and its `is_zero` is true only when nothing is left over.
 - **Ladders.** A ladder is accepted exactly when its bases are at least 2 and no symbol is blank or repeated. Two ladders are the same exactly when their names, symbols and bases are. Every call that adds, subtracts, compares or divides two amounts refuses one on another ladder, except that `==` is just false. A refused `add` or `push` changes nothing. `plus_converted` accepts exactly the two ladders that its conversion was declared for.
 - **Workings.** Each step adds its own unit's figures and the carry from the step before, and writes the true total's figure. `check` passes the true total and no other. Otherwise it gives the exact difference, which way it goes, and the smallest unit whose figure is wrong.
-- **An invoice's findings.** Every entry gets the judgment, the exact figure and the effect that the rules give it, and a wrong total or balance brought forward names the smallest unit in which its error isn't zero. The written balance is the last total, and the true balance is exactly what the lines, the discounts and the earlier invoices' true balances come to.
-- **An invoice's effects** add up to exactly the written balance less the true one.
-- **Passing.** An invoice passes exactly when each total equals the running total, each balance brought forward equals the earlier invoice's written balance, and each line and discount is exact or is rounded to the step. So slips that cancel never pass, and nor does a balance whose amount or direction is miscopied.
-- **Refusing an invoice.** It's refused exactly when its step or an entry doesn't fit, or it doesn't end in a total. A balance brought forward from another ladder doesn't fit. If the step fits and some entry doesn't, the refusal names the first such entry.
+- **An invoice's findings.** Each entry's judgment, what it should have been and its effect on the balance follow the rules in NOTES.md. A wrong total or balance brought forward names the smallest unit in which its error isn't zero.
+- **An invoice's balances.** The written balance is the last total. The true balance is exactly what the lines, the discounts and the earlier invoices' true balances come to. The effects add up to exactly the written balance less the true one.
+- **Passing.** An invoice passes exactly when all three of these hold, so wrong entries that cancel never pass:
+  - Each total equals the clerk's running total.
+  - Each balance brought forward equals the earlier invoice's written balance, in amount and, unless it's zero, in direction.
+  - Each line and discount is exact, or is rounded up or down to a whole number of steps. It needn't be the nearer one.
+- **Refusing an invoice.** It's refused exactly when it has a bad step, a bad entry or no total at the end. A step is bad if it's zero or on another ladder. An entry is bad if it has a negative count, a discount rate of more than the whole, a conversion that isn't needed, or an amount, a rate, a conversion or an earlier invoice on the wrong ladder. If the step is good and an entry is bad, the refusal names the first such entry.
+
+A pass doesn't mean that the account is right. A line with no `pricing` is taken as written, and an invoice can pass when an earlier one doesn't. Nothing checks that a balance is brought forward only once: if it's brought forward twice, the invoice can still pass, and the true balance counts it twice.
 
 Each call that can fail is also proved to fail only when it should, and no index, shift or arithmetic in the package can go out of range.
 

@@ -34,6 +34,7 @@ pub type EntryError =
   | needless_conversion
   | negative_count
   | discount_over_whole
+  | repeated_reference(Text)
 
 EntryError is Shown {
   fn text(self) -> Text {
@@ -44,6 +45,7 @@ EntryError is Shown {
         "there's a conversion, but the price is already on the invoice's ladder"
       :negative_count => "a count can't be negative"
       :discount_over_whole => "a discount can't be more than the whole"
+      :repeated_reference(reference) => "the invoice \"{reference}\" would be counted twice"
     }
   }
 }

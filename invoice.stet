@@ -8,6 +8,9 @@ pub data Invoice {
 
   // The clerk may round to a whole number of these. Without it, the step is one smallest unit.
   step: Amount? = none,
+
+  // Any text that tells this invoice from the others in its account, such as its number.
+  reference: Text? = none,
 }
 
 // Why an invoice can't be checked.

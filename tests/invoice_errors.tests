@@ -56,5 +56,6 @@ test error_text {
   :entry(1, :wrong_conversion("a", "b"))  => "entry 1: the conversion doesn't join the price's ladder, a, to the invoice's, b"
   :entry(1, :needless_conversion)         => "entry 1: there's a conversion, but the price is already on the invoice's ladder"
   :entry(2, :discount_over_whole)         => "entry 2: a discount can't be more than the whole"
+  :entry(2, :repeated_reference("Jan"))   => "entry 2: the invoice \"Jan\" would be counted twice"
   :no_final_total                         => "an invoice has to end in a total"
 }

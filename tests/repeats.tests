@@ -1,4 +1,5 @@
 import mixedunits { Entry, Invoice, Report }
+import random
 import ./entries { counted, fields, owed, plain }
 import ./samples { lsd, scots, sterling }
 
@@ -59,4 +60,45 @@ test "a repeat is a bad entry like any other, so the first one is named" {
 test "a repeat that's written on the wrong ladder is refused for that" {
   entry: Entry = :brought_forward(books("Jan"), :owed, scots().of(1, "£"))
   expect check_as("Jan", [entry]) fails :entry(1, :different_ladders("sterling", "Scots"))
+}
+
+// A report, and a plain list of the references of the invoices that it counts.
+data Listed { report: Report, references: List<Text> }
+
+// Writes an account in which each invoice may bring forward any of those that were accepted.
+fn expect_only_repeats_refused(seed: Int) {
+  var rng = random.new(seed), account = List<Listed>()
+  variety = [3, 30, 1000][rng.below(3)]
+  for _ in 0..40 {
+    reference: Text? = if rng.chance(0.7) { "{rng.below(variety)}" } else { none }
+    var entries = List<Entry>(), references = List<Text>(), repeats = List<Text>()
+    if reference is some(own) { references.push(own) }
+
+    // The entries stop at the first that brings in a repeat.
+    while repeats.is_empty() and not account.is_empty() and rng.chance(0.7) {
+      if rng.chance(0.3) { entries.push(plain(lsd(0, 1, 0))) }
+      earlier = account[rng.below(account.size)]
+      entries.push(copied(earlier.report))
+      repeats = earlier.references.filter(other => references.has(other))
+      references.extend(earlier.references)
+    }
+
+    report = check_as(reference, entries + [owed(lsd(0, 0, 0))]) catch error {
+      expect error is :entry(number, :repeated_reference(named))
+        and number == entries.size
+        and repeats.has(named)
+      continue
+    }
+
+    expect Set.of(references).size == references.size
+    account.push(Listed { report, references })
+  }
+}
+
+test "no report counts a reference twice, and only a repeat is refused" {
+  expect_only_repeats_refused(each(0..100))
+}
+
+test "no report counts a reference twice, on any seed" (seed: Int) {
+  expect_only_repeats_refused(seed)
 }

@@ -14,6 +14,7 @@
 8. An invoice with a wrong entry never passes, even when its slips cancel.
 9. An invoice with a miscopied balance never passes.
 10. An invoice with nothing brought forward gets the same report as it did before balances could be brought forward.
+11. No report counts an invoice that has a reference twice.
 
 ## Other rules that a user would notice
 - The largest unit has no base and no limit, so no result overflows.
@@ -40,7 +41,8 @@
 - A discount is more than the whole only by its rate. One with a fair rate that's written as more than the running total is a wrong entry, and may turn the running total the other way.
 - A total is owed or in the buyer's favor, and zero is the same both ways. Totals may come anywhere. The last entry must be one, and is the written balance.
 - A balance brought forward repeats an earlier invoice's balance, and is owed or in the buyer's favor, with zero the same both ways. It may come anywhere but last, an invoice may have several, and discounts below it apply to it.
-- The earlier invoice has to be on the same ladder. It may have another step, bring balances forward itself, or not pass. Nothing checks that a balance is brought forward only once.
+- The earlier invoice has to be on the same ladder. It may have another step, bring balances forward itself, or not pass.
+- An invoice may have a reference, which is any text, even an empty one. Two are the same only if they match exactly, so "Jan" isn't "jan". An entry is a repeat if it brings in, directly or through other invoices, the invoice's own reference or one that an entry above it brought in. If it brings in several repeats, any one of them is named.
 - The running total starts at zero. A line, a discount or a balance brought forward moves it by its written amount, and a written total replaces it.
 - A line is judged against its exact price, a discount against its rate on the running total, a total against the running total, and a balance brought forward against the earlier invoice's written balance.
 - A line or a discount that isn't exact is rounded if it's written as a whole number of steps, and less than one step from exact. Otherwise it's wrong. The step is one smallest unit unless the caller gives another amount.
@@ -49,4 +51,4 @@
 - The effect of a balance brought forward is measured from the earlier invoice's true balance.
 - The true balance is what the lines, the discounts and the earlier invoices' true balances come to with no slip and no rounding. An invoice passes when none of its own entries is wrong.
 - A printed report has a line for each entry that isn't right or that has an effect, then both balances and whether it passes. A figure of less than one smallest unit prints as its fraction alone, as in 1/2d, and a zero has no direction. A × parts a fraction from a symbol that has a slash, as in 1/2×/4d.
-- An invoice is refused for a step that's zero or on another ladder. Failing that, it's refused for its first entry with a ladder, a conversion or an earlier invoice that doesn't fit, a negative count or a discount of more than the whole. Failing that, it's refused if it doesn't end in a total.
+- An invoice is refused for a step that's zero or on another ladder. Failing that, it's refused for its first entry with a ladder, a conversion or an earlier invoice that doesn't fit, a negative count, a discount of more than the whole or a repeat. An entry that doesn't fit is refused for that, even if it's a repeat too. Failing that, it's refused if it doesn't end in a total.

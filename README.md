@@ -74,6 +74,7 @@ fn main() {
   january = Invoice {
     ladder: sterling,
     entries: [:charge(Line { written: books }), :total(:owed, books)],
+    reference: "Jan",
   }.check()
 
   february = Invoice {
@@ -95,6 +96,8 @@ fn main() {
 
 - The copy is judged against the earlier invoice's written balance, and is never rounded. The two invoices have to be on the same ladder.
 - The true balance takes in the earlier invoice's true balance, so the last report says what the whole account comes to. `passes()` is only about an invoice's own entries.
+- Give each invoice a `reference`, which is any text, so that it can't be counted twice. If the same reference comes twice among an invoice and all those that it brings forward, directly or through others, the invoice is refused, as in `entry 2: the invoice "Jan" would be counted twice`.
+- An invoice with no reference is never itself a repeat. If it's brought forward twice, and brings no reference with it, the later invoice can still pass, and the true balance counts it twice.
 - If the earlier invoice's two balances differ, that error is part of this entry's `effect`, so that the effects still add up. A correct copy then prints as "Entry 1 is right, but an earlier invoice's error lowered the balance by 1/2d."
 
 ## Calls
@@ -142,9 +145,10 @@ These are proved for every ladder, and for amounts of any size:
   - Each total equals the clerk's running total.
   - Each balance brought forward equals the earlier invoice's written balance, in amount and, unless it's zero, in direction.
   - Each line and discount is exact, or is rounded up or down to a whole number of steps. It needn't be the nearer one.
-- **Refusing an invoice.** It's refused exactly when it has a bad step, a bad entry or no total at the end. A step is bad if it's zero or on another ladder. An entry is bad if it has a negative count, a discount rate of more than the whole, a conversion that isn't needed, or an amount, a rate, a conversion or an earlier invoice on the wrong ladder. If the step is good and an entry is bad, the refusal names the first such entry.
+- **References.** No report counts an invoice that has a reference twice, whether it's brought forward directly or through others. A reference that a refusal names does repeat.
+- **Refusing an invoice.** It's refused exactly when it has a bad step, a bad entry or no total at the end. A step is bad if it's zero or on another ladder. An entry is bad if it has a negative count, a discount rate of more than the whole, a conversion that isn't needed, a reference that has already been counted, or an amount, a rate, a conversion or an earlier invoice on the wrong ladder. If the step is good and an entry is bad, the refusal names the first such entry.
 
-A pass doesn't mean that the account is right. A line with no `pricing` is taken as written, and an invoice can pass when an earlier one doesn't. Nothing checks that a balance is brought forward only once: if it's brought forward twice, the invoice can still pass, and the true balance counts it twice.
+A pass doesn't mean that the account is right. A line with no `pricing` is taken as written, and an invoice can pass when an earlier one doesn't. An invoice with no reference may be counted twice.
 
 Each call that can fail is also proved to fail only when it should, and no index, shift or arithmetic in the package can go out of range.
 
@@ -153,7 +157,7 @@ The proofs are about calls that return, so they say nothing of time or memory. T
 Only tested:
 - All printing: amounts and their currency signs, a working's table, fractions, verdicts, an invoice's report and error messages.
 - That `lowest_terms` reduces a fraction as far as it can go, which rests on `big`'s unproved `gcd`.
-- Which `Refusal` or `LadderError` a refused call gives, and the reason in an `InvoiceError`.
+- Which `Refusal` or `LadderError` a refused call gives, and the reason in an `InvoiceError`, beyond what's said above of references.
 - That an invoice with nothing brought forward gets the same report as it did before that entry was added. Its findings and balances are proved to follow the same rules, but no claim compares the two versions.
 - That an invoice of 100,000 lines, or an account of 10,000 invoices, is checked within a few seconds (test/long_invoice.stet and test/long_account.stet).
 

@@ -61,6 +61,7 @@ pub fn Entry.written(self) -> read Amount {
 fn Entry.change(self, money: Ladder) -> Change fails EntryError {
   claim succeeds == @fits(money)
   claim if succeeds { result.is_that_of(self, money) }
+  claim never fails :repeated_reference(_)
 
   money.check_fits(@written().ladder)
   match self {

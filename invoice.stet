@@ -9,7 +9,8 @@ pub data Invoice {
   // The clerk may round to a whole number of these. Without it, the step is one smallest unit.
   step: Amount? = none,
 
-  // Any text that tells this invoice from the others in its account, such as its number.
+  // Any text that tells this invoice from the others in its account, such as its number. Without
+  // one, nothing notices if this invoice is brought forward twice.
   reference: Text? = none,
 }
 
@@ -36,12 +37,23 @@ InvoiceError is Shown {
 // below it look wrong, and works out what the invoice truly comes to.
 pub fn Invoice.check(self) -> Report fails InvoiceError {
   spec count = @entries.size
-  claim succeeds == (@step_fits() and @fits_up_to(count) and @entries.last() is some(:total(..)))
+  claim succeeds == (@step_fits() and @is_good_up_to(count) and @entries.last() is some(:total(..)))
 
-  // A refusal names the first entry that doesn't fit.
-  claim if @step_fits() and not @fits_up_to(count) { fails :entry(..) }
+  // A refusal names the first bad entry, and a reference that it names does repeat.
+  claim if @step_fits() and not @is_good_up_to(count) { fails :entry(..) }
   claim if fails :entry(number, _) {
-    @fits_up_to(number - 1) and not @fits_up_to(number) and number <= count
+    @is_good_up_to(number - 1) and not @is_good_up_to(number) and number <= count
+  }
+
+  claim if fails :entry(number, :repeated_reference(reference)) {
+    @times_counted(reference, number) > 1
+  }
+
+  // No invoice that has a reference is counted twice, and a later invoice is told of them all.
+  claim if succeeds {
+    every reference: Text {
+      @times_counted(reference, count) == Int(result.counts(reference))
+    }
   }
 
   claim if succeeds {
@@ -66,16 +78,25 @@ pub fn Invoice.check(self) -> Report fails InvoiceError {
 
   step = @rounding_step()
   var changes = List<Change>(), running_totals: List<Integer> = [Integer.from_int(0)]
-  var true_balance = Ratio.whole(Integer.from_int(0))
+  var true_balance = Ratio.whole(Integer.from_int(0)), counted = References(@reference)
   for index, entry in @entries {
     invariant @fits_up_to(index) and changes.size == index and running_totals.size == index + 1
     invariant true_balance.value() == @true_balance(index)
+    invariant every reference: Text {
+      @times_counted(reference, index) == Int(counted.has(reference))
+    }
 
     // These two are what `findings` relies on.
     invariant every at, earlier in changes { earlier.is_that_of(@entries[at], @ladder) }
     invariant every at, total in running_totals { total.value() == @running_total(at) }
 
     change = entry.change(@ladder) catch error { fail :entry(index + 1, error) }
+    if entry is :brought_forward(earlier, ..) {
+      counted = counted.joined(earlier.references) catch repeat {
+        fail :entry(index + 1, :repeated_reference(repeat.reference))
+      }
+    }
+
     proof change.is_exact(entry, @ladder, true_balance.value())
     true_balance = change.applied_to(true_balance)
     changes.push(change)
@@ -101,6 +122,7 @@ pub fn Invoice.check(self) -> Report fails InvoiceError {
     findings,
     written_balance: @ladder.balance(Ratio.whole(running_totals[@entries.size])),
     true_balance: @ladder.balance(true_balance),
+    references: counted,
   }
 }
 

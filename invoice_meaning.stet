@@ -52,6 +52,24 @@ pub spec fn Invoice.fits_up_to(self, count: Int) -> Bool {
   count <= @entries.size and every index in 0..count { @entries[index].fits(@ladder) }
 }
 
+// Whether the report counts an invoice with this reference: its own, or one that's brought forward.
+pub spec fn Report.counts(self, reference: Text) -> Bool { @references.has(reference) }
+
+// How often the reference comes, among the invoice and all that its first `count` entries bring
+// forward.
+pub spec fn Invoice.times_counted(self, reference: Text, count: Int) -> Int {
+  decreases max(count, 0)
+
+  entry = @entries.get(count - 1) else return Int(@reference == reference)
+  @times_counted(reference, count - 1)
+    + Int(entry is :brought_forward(earlier, ..) and earlier.counts(reference))
+}
+
+// Whether the first `count` entries all fit, and none brings in a repeat.
+pub spec fn Invoice.is_good_up_to(self, count: Int) -> Bool {
+  @fits_up_to(count) and every reference: Text { @times_counted(reference, count) <= 1 }
+}
+
 pub spec fn Line.exact_price(self, money: Ladder) -> Rational {
   opaque
   price = match @pricing {

@@ -21,6 +21,7 @@ import unicode
 import ./packing/word { Base, Layout, Masks }
 import ./ratio { Ratio }
 import ./rational { fraction, whole }
+import ./references { References }
 
 // Why a call on amounts was refused.
 pub type Refusal =

@@ -62,7 +62,7 @@ fn Node.joined(self, other: Node, depth: Depth) -> Node fails Repeat {
       if theirs.has(reference) { fail Repeat { reference } }
     }
 
-    return :leaf(ours + theirs)
+    return :leaf(copy ours + theirs)
   }
 
   (our_zeros, our_ones) = @branches(depth)

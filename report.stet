@@ -8,6 +8,9 @@ pub type Report {
 
   // What the entries come to with no slip and no rounding, here or in an invoice brought forward.
   pub readonly true_balance: ExactFigure,
+
+  // Those of this invoice and of all that it brings forward, directly or through others.
+  references: References,
 }
   // The effects add up to exactly the written balance less the true one.
   claim sum_of_effects(@findings) == @written_balance.value().minus(@true_balance.value())

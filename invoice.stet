@@ -76,6 +76,11 @@ pub fn Invoice.check(self) -> Report fails InvoiceError {
     every entry in @entries { not entry.is_miscopied() }
   }
 
+  // Nor does a discount that's written as more than the running total.
+  claim if succeeds and result.passes() {
+    every index, entry in @entries { not entry.takes_off_more_than(@running_total(index)) }
+  }
+
   step = @rounding_step()
   var changes = List<Change>(), running_totals: List<Integer> = [Integer.from_int(0)]
   var true_balance = Ratio.whole(Integer.from_int(0)), counted = References(@reference)

@@ -276,3 +276,8 @@ pub spec fn Entry.is_miscopied(self) -> Bool {
   written.value() != original.amount.value()
     or (written.value() != 0 and original.direction != direction)
 }
+
+// Whether it's a discount that carries the running total away from zero, or past it.
+pub spec fn Entry.takes_off_more_than(self, running: Int) -> Bool {
+  self is :discount(..) and not (min(running, 0) <= @running_after(running) <= max(running, 0))
+}

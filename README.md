@@ -141,10 +141,11 @@ These are proved for every ladder, and for amounts of any size:
 - **Workings.** Each step adds its own unit's figures and the carry from the step before, and writes the true total's figure. `check` passes the true total and no other. Otherwise it gives the exact difference, which way it goes, and the smallest unit whose figure is wrong.
 - **An invoice's findings.** Each entry's judgment, what it should have been and its effect on the balance follow the rules in NOTES.md. A wrong total or balance brought forward names the smallest unit in which its error isn't zero.
 - **An invoice's balances.** The written balance is the last total. The true balance is exactly what the lines, the discounts and the earlier invoices' true balances come to. The effects add up to exactly the written balance less the true one.
-- **Passing.** An invoice passes exactly when all three of these hold, so wrong entries that cancel never pass:
+- **Passing.** An invoice passes exactly when all four of these hold, so wrong entries that cancel never pass:
   - Each total equals the clerk's running total.
   - Each balance brought forward equals the earlier invoice's written balance, in amount and, unless it's zero, in direction.
   - Each line and discount is exact, or is rounded up or down to a whole number of steps. It needn't be the nearer one.
+  - No discount is written as more than the running total, whichever way that stands.
 - **References.** No report counts an invoice that has a reference twice, whether it's brought forward directly or through others. A reference that a refusal names does repeat.
 - **Refusing an invoice.** It's refused exactly when it has a bad step, a bad entry or no total at the end. A step is bad if it's zero or on another ladder. An entry is bad if it has a negative count, a discount rate of more than the whole, a conversion that isn't needed, a reference that has already been counted, or an amount, a rate, a conversion or an earlier invoice on the wrong ladder. If the step is good and an entry is bad, the refusal names the first such entry.
 

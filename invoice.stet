@@ -123,6 +123,14 @@ pub fn Invoice.check(self) -> Report fails InvoiceError {
     @entries[index].copying_faithfully()
   }
 
+  prove every index in 0..count {
+    if @is_fair(index) {
+      not @entries[index].takes_off_more_than(@running_total(index))
+    }
+  } by {
+    @entries[index].discounting_exactly(@running_total(index), @ladder)
+  }
+
   Report {
     findings,
     written_balance: @ladder.balance(Ratio.whole(running_totals[@entries.size])),
@@ -150,7 +158,8 @@ fn Invoice.findings(
     invariant findings.size == @entries.size - index and share_left.value() == @share_left(index)
     invariant every at, found in findings { @has_finding(@entries.size - 1 - at, found) }
 
-    before = Ratio.whole(running_totals[index])
+    running = running_totals[index]
+    before = Ratio.whole(running)
     due = changes[index].applied_to(before)
     after = Ratio.whole(running_totals[index + 1])
     slip = after.minus(due)
@@ -158,9 +167,9 @@ fn Invoice.findings(
     // The slip of a balance brought forward includes any error in the earlier invoice. That's part
     // of its effect, or the effects wouldn't add up, but the clerk only answers for the copying.
     judgment = if entry is :brought_forward(earlier, ..) {
-      entry.judge(after.minus(before).minus(earlier.written_balance.to_ratio()), step)
+      entry.judge(after.minus(before).minus(earlier.written_balance.to_ratio()), running, step)
     } else {
-      entry.judge(slip, step)
+      entry.judge(slip, running, step)
     }
 
     finding = Finding {
@@ -203,9 +212,10 @@ fn Invoice.rounding_step(self) -> Nat fails InvoiceError {
 }
 
 // The slip is the running total that the entry left, less the one that the clerk should have had.
-fn Entry.judge(self, slip: Ratio, step: Nat) -> Judgment {
+// `running` is the one before the entry.
+fn Entry.judge(self, slip: Ratio, running: Integer, step: Nat) -> Judgment {
   claim if not @is_a_balance() or slip.value().below == 1 {
-    @deserves(result, slip.value(), step.value())
+    @deserves(result, slip.value(), running.value(), step.value())
   }
 
   if slip.is_zero() { return :right }
@@ -223,7 +233,10 @@ fn Entry.judge(self, slip: Ratio, step: Nat) -> Judgment {
     return :wrong_under(written.ladder.symbols()[unit])
   }
 
-  steps = @written().to_smallest().div_rem(step) else panic("a step isn't zero")
+  size = @written().to_smallest()
+  if self is :discount(..) and size.compare(running.magnitude) > 0 { return :wrong }
+
+  steps = size.div_rem(step) else panic("a step isn't zero")
   if steps.remainder.is_zero() and slip.is_within(step) { :rounded } else { :wrong }
 }
 

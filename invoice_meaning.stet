@@ -174,11 +174,21 @@ pub spec fn Ladder.is_smallest_unit_in(self, count: Int, symbol: Text) -> Bool {
   }
 }
 
-pub spec fn Entry.deserves(self, judgment: Judgment, error: Rational, step: Int) -> Bool {
+pub spec fn Entry.deserves(
+  self,
+  judgment: Judgment,
+  error: Rational,
+  running: Int,
+  step: Int,
+) -> Bool {
   if error == whole(0) { return judgment is :right }
   if self is :total(_, written) | :brought_forward(_, _, written) {
     :wrong_under(symbol) = judgment else return false
     return error.below == 1 and written.ladder.is_smallest_unit_in(error.size().above, symbol)
+  }
+
+  if self is :discount(..) and @written_value() > max(running, -running) {
+    return judgment is :wrong
   }
 
   is_rounded = step > 0 and @written_value() % step == 0 and error.is_within(step)
@@ -239,7 +249,7 @@ pub spec fn Invoice.has_finding(self, index: Int, finding: Finding) -> Bool {
   entry = @entries.get(index) else return false
   running = @running_total(index)
   finding.number == index + 1
-    and entry.deserves(finding.judgment, entry.error(running, @ladder), @step_value())
+    and entry.deserves(finding.judgment, entry.error(running, @ladder), running, @step_value())
     and finding.should_be.corrects(entry, running, @ladder)
     and finding.effect.shows(entry.slip(running, @ladder).times(@share_left(index + 1)), @ladder)
 }
@@ -251,7 +261,8 @@ pub spec fn sum_of_effects(findings: [Finding]) -> Rational {
 
 // Whether a buyer would have no cause to complain of the entry at this index: a total is just what
 // was above it, a balance brought forward is just what the earlier invoice said, and anything else
-// is exact, or is whole steps and less than one of them out.
+// is exact, or is whole steps and less than one of them out. A discount is never rounded up past
+// the running total.
 pub spec fn Invoice.is_fair(self, index: Int) -> Bool {
   entry = @entries.get(index) else return false
   running = @running_total(index)
@@ -265,7 +276,8 @@ pub spec fn Invoice.is_fair(self, index: Int) -> Bool {
   whole(entry.written_value()) == exact
     or (step > 0
       and entry.written_value() % step == 0
-      and entry.error(running, @ladder).is_within(step))
+      and entry.error(running, @ladder).is_within(step)
+      and (entry is not :discount(..) or entry.written_value() <= max(running, -running)))
 }
 
 // Whether it's a balance brought forward that doesn't read as the earlier invoice's written balance

@@ -103,3 +103,18 @@ proof fn Entry.copying_faithfully(self) {
   has_no_remainder(original.amount, original.remainder, original.value())
   rational.whole_numbers(max(@written_value(), -@written_value()))
 }
+
+// A rate is at most the whole, so an exact discount is at most the running total.
+proof fn Entry.discounting_exactly(self, running: Int, money: Ladder) {
+  require @fits(money)
+
+  spec size = max(running, -running)
+  claim if self is :discount(..) and whole(@written_value()) == @exact(running, money) {
+    @written_value() <= size
+  }
+
+  :discount(rate, _) = self else return
+  rational.multiplying_fractions(size, 1, rate.price_value(), rate.per_value())
+  rational.whole_numbers(@written_value())
+  scaling_keeps_order(@written_value(), size, rate.per_value())
+}

@@ -158,7 +158,9 @@ fn Clerk.add_discount(edit self) {
 
   exact = @running.size().times(rate)
   written = @write(exact)
+  is_too_much = number(written).minus(@running.size()).sign() > 0
   @move(if @running.sign() < 0 { 1 } else { -1 }, exact, written)
+  if is_too_much { @notes[@notes.size - 1].judgment = :wrong }
   @entries.push(:discount(Rate(off, per), written))
 }
 

@@ -10,10 +10,10 @@ test "the demo finds the forgotten carry" {
     3. An atlas at three and a half guineas: £3 13s 6d
     4. Total: £10 10s 4d
 
-    Entry 2 is rounded: it should be £2 0s 4d and 1/2d, and it lowered the balance by 1/2d.
+    Entry 2 is rounded: it should be £2 0s 4d and 1/2 of 1d, and it lowered the balance by 1/2 of 1d.
     Entry 4 is wrong under s: it should be £10 11s 4d owed, and it lowered the balance by £0 1s 0d.
     The written balance is £10 10s 4d owed.
-    The true balance is £10 11s 4d and 1/2d owed.
+    The true balance is £10 11s 4d and 1/2 of 1d owed.
     The invoice doesn't pass.
 
                £   s   d

@@ -87,6 +87,8 @@ test "a discount can't be rounded up past the running total, whichever way that 
   expect findings(charged)[1] == "2 wrong, £0 0s 0d + 9/20, lowered £0 0s 11d + 11/20"
   expect findings(credited)[1] == "2 wrong, £0 0s 0d + 9/20, raised £0 0s 11d + 11/20"
   expect not charged.passes() and not credited.passes()
+  expect "{charged}".lines()[0]
+    == "Entry 2 is wrong: it should be 9/20 of 1d, and it lowered the balance by £0 0s 11d and 11/20 of 1d."
 }
 
 test "writing off a whole balance can be rounded down, but not up" {

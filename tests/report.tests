@@ -1,5 +1,5 @@
 import mixedunits { Invoice, Ladder, Line, Rate }
-import ./entries { check, counted, discount, foolscap, in_favor, owed, plain }
+import ./entries { check, counted, discount, foolscap, glue, in_favor, owed, plain }
 import ./samples { lsd, weight }
 
 test "a report has a line for each entry that isn't right" {
@@ -11,9 +11,9 @@ test "a report has a line for each entry that isn't right" {
   ])
 
   expect "{report}" == """
-    Entry 2 is rounded: it should be £2 0s 4d and 1/2d, and it lowered the balance by 1/2d.
+    Entry 2 is rounded: it should be £2 0s 4d and 1/2 of 1d, and it lowered the balance by 1/2 of 1d.
     The written balance is £6 19s 0d owed.
-    The true balance is £6 19s 0d and 1/2d owed.
+    The true balance is £6 19s 0d and 1/2 of 1d owed.
     The invoice passes.
     """
   expect "{report.findings[0]}" == "Entry 1 is right."
@@ -59,11 +59,31 @@ test "a report says when a balance is miscopied, and when a right one brings an 
 
   expect "{report}" == """
     Entry 2 is wrong under £: it should be £1 10s 0d in the buyer's favor, and it raised the balance by £3 0s 0d.
-    Entry 3 is right, but an earlier invoice's error lowered the balance by 1/2d.
+    Entry 3 is right, but an earlier invoice's error lowered the balance by 1/2 of 1d.
     The written balance is £2 0s 4d owed.
-    The true balance is £0 19s 7d and 1/2d in the buyer's favor.
+    The true balance is £0 19s 7d and 1/2 of 1d in the buyer's favor.
     The invoice doesn't pass.
     """
+}
+
+test "three farthings don't read as three and fourpence" {
+  report = check([glue(lsd(0, 1, 6)), owed(lsd(0, 1, 6))])
+  expect "{report}" == """
+    Entry 1 is rounded: it should be £0 1s 6d and 3/4 of 1d, and it lowered the balance by 3/4 of 1d.
+    The written balance is £0 1s 6d owed.
+    The true balance is £0 1s 6d and 3/4 of 1d owed.
+    The invoice passes.
+    """
+}
+
+test "on a ladder of whole pounds, a fraction is of £1" {
+  ladder = Ladder("pounds", "£", [])
+  pound = ladder.of(1, "£")
+  rate = Rate(pound, weight().of(1, "cwt"))
+  line = Line { pricing: :quantity(weight().of(2, "qr"), rate), written: pound }
+  report = Invoice { ladder, entries: [:charge(line), owed(pound)] }.check()
+  expect "{report.findings[0]}"
+    == "Entry 1 is rounded: it should be 1/2 of £1, and it raised the balance by 1/2 of £1."
 }
 
 // Prints three and a half of a ladder's only unit.
@@ -75,8 +95,8 @@ fn three_and_a_half(symbol: Str) -> Text {
 }
 
 test three_and_a_half {
-  "d"    => "3d and 1/2d owed"
-  "$"    => "$3 and $1/2 owed"
-  "8ths" => "3×8ths and 1/2×8ths owed"
-  "/4d"  => "3/4d and 1/2×/4d owed"
+  "d"    => "3d and 1/2 of 1d owed"
+  "$"    => "$3 and 1/2 of $1 owed"
+  "8ths" => "3×8ths and 1/2 of 1×8ths owed"
+  "/4d"  => "3/4d and 1/2 of 1/4d owed"
 }

@@ -215,6 +215,50 @@ fn Clerk.unit_of(self, error: Number) -> Text {
   @money.symbols()[0]
 }
 
+// Spells out a number's size as a report should.
+fn Clerk.spell(self, number: Number) -> Text {
+  count = number.size().floor()
+  amount = @money.from_smallest(count.above.magnitude)
+  part = number.size().minus(count)
+  if part.sign() == 0 { return "{amount}" }
+
+  common = whole(part.above.magnitude.gcd(part.below.magnitude)).above
+  above = Number { above: part.above, below: common }.floor().above
+  below = Number { above: part.below, below: common }.floor().above
+
+  // Both kinds of ladder here end in a symbol that follows its figure.
+  fraction = "{above}/{below} of 1{@money.symbols()[@money.bases().size]}"
+  if count.sign() == 0 { fraction } else { "{amount} and {fraction}" }
+}
+
+fn Clerk.spell_balance(self, balance: Number) -> Text {
+  "{@spell(balance)}{[" in the buyer's favor", "", " owed"][balance.sign() + 1]}"
+}
+
+fn Clerk.spell_effect(self, effect: Number) -> Text {
+  if effect.sign() == 0 { return "left the balance unchanged" }
+  "{if effect.sign() > 0 { "raised" } else { "lowered" }} the balance by {@spell(effect)}"
+}
+
+// Returns the report's lines, but for the last.
+fn Clerk.lines(self) -> List<Text> {
+  var lines = List<Text>()
+  for index, note in @notes {
+    (opening, effect) = ("Entry {index + 1} is {note.judgment}", @spell_effect(note.effect))
+    if note.judgment != :right {
+      is_balance = @entries[index] is :total(..) | :brought_forward(..)
+      should_be = if is_balance { @spell_balance(note.should_be) } else { @spell(note.should_be) }
+      lines.push("{opening}: it should be {should_be}, and it {effect}.")
+    } else if note.effect.sign() != 0 {
+      lines.push("{opening}, but an earlier invoice's error {effect}.")
+    }
+  }
+
+  lines.push("The written balance is {@spell_balance(@running)}.")
+  lines.push("The true balance is {@spell_balance(@true_balance)}.")
+  lines
+}
+
 fn any_money(edit rng: Rng) -> Ladder {
   if rng.chance(0.5) { sterling() } else { any_ladder(edit rng, "money") }
 }
@@ -252,8 +296,8 @@ fn render(take rng: Rng, money: Ladder, earlier: [Rendered]) -> Rendered {
 
   expect effects.equals(clerk.running.minus(clerk.true_balance))
   expect report.passes() == not clerk.notes.any(note => note.judgment is :wrong | :wrong_under(_))
-  printed = clerk.notes.count(note => note.judgment != :right or note.effect.sign() != 0)
-  expect "{report}".lines().size == printed + 3
+  verdict = if report.passes() { "passes" } else { "doesn't pass" }
+  expect "{report}" == "{clerk.lines().join("\n")}\nThe invoice {verdict}."
   Rendered { report, written_balance: clerk.running, true_balance: clerk.true_balance }
 }
 

@@ -100,3 +100,9 @@ test three_and_a_half {
   "8ths" => "3×8ths and 1/2 of 1×8ths owed"
   "/4d"  => "3/4d and 1/2 of 1/4d owed"
 }
+
+test "whatever the symbol, a fraction is of one unit as an amount prints it" (symbol: Text) {
+  if symbol.is_blank() { return }
+  ladder = Ladder("money", symbol, [])
+  expect three_and_a_half(symbol) == "{ladder.amount([3])} and 1/2 of {ladder.amount([1])} owed"
+}

@@ -13,7 +13,7 @@
 7. The effects of an invoice's findings add up to exactly the written balance less the true one.
 8. An invoice with a wrong entry never passes, even when its slips cancel.
 9. An invoice with a miscopied balance never passes.
-10. An invoice with nothing brought forward gets the same report as it did before balances could be brought forward, except where rule 12 applies.
+10. An invoice with nothing brought forward gets the same report as it did before balances could be brought forward, except for how a fraction prints, and where rule 12 applies.
 11. No report counts an invoice that has a reference twice.
 12. An invoice with a discount that's written as more than the running total never passes.
 
@@ -51,5 +51,6 @@
 - A finding gives exactly what should have been written, and its effect on the written balance, after the rates of all the discounts below it. To raise the balance is to move it against the buyer, even if it's in the buyer's favor.
 - The effect of a balance brought forward is measured from the earlier invoice's true balance.
 - The true balance is what the lines, the discounts and the earlier invoices' true balances come to with no slip and no rounding. An invoice passes when none of its own entries is wrong.
-- A printed report has a line for each entry that isn't right or that has an effect, then both balances and whether it passes. A figure of less than one smallest unit prints as its fraction alone, as in 1/2d, and a zero has no direction. A × parts a fraction from a symbol that has a slash, as in 1/2×/4d.
+- A printed report has a line for each entry that isn't right or that has an effect, then both balances and whether it passes. A zero has no direction.
+- A report's fraction is exact, however long, and is followed by "of" and one smallest unit as that figure prints in an amount, as in 3/4 of 1d, 1/2 of £1 or 1/2 of 1×8ths. A figure of less than one smallest unit prints as just that. A remainder that's printed by itself is 3/4.
 - An invoice is refused for a step that's zero or on another ladder. Failing that, it's refused for its first entry with a ladder, a conversion or an earlier invoice that doesn't fit, a negative count, a discount of more than the whole or a repeat. An entry that doesn't fit is refused for that, even if it's a repeat too. Failing that, it's refused if it doesn't end in a total.

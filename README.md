@@ -16,7 +16,7 @@ fn main() {
   Console.print("{books}")  // £4 17s 6d
 
   glue = Rate(sterling.of(25, "s"), weight.of(1, "cwt")).price(weight.of(7, "lb"))
-  Console.print("{glue.amount} and {glue.remainder}d")  // £0 1s 6d and 3/4d
+  Console.print("{glue.amount} and {glue.remainder} of 1d")  // £0 1s 6d and 3/4 of 1d
 
   working = sterling.working([books, glue.amount])
   Console.print("{working}")  // A table of the figures, with their carries.
@@ -98,7 +98,7 @@ fn main() {
 - The true balance takes in the earlier invoice's true balance, so the last report says what the whole account comes to. `passes()` is only about an invoice's own entries.
 - Give each invoice a `reference`, which is any text, so that it can't be counted twice. If the same reference comes twice among an invoice and all those that it brings forward, directly or through others, the invoice is refused, as in `entry 2: the invoice "Jan" would be counted twice`.
 - An invoice with no reference is never itself a repeat. If it's brought forward twice, and brings no reference with it, the later invoice can still pass, and the true balance counts it twice.
-- If the earlier invoice's two balances differ, that error is part of this entry's `effect`, so that the effects still add up. A correct copy then prints as "Entry 1 is right, but an earlier invoice's error lowered the balance by 1/2d."
+- If the earlier invoice's two balances differ, that error is part of this entry's `effect`, so that the effects still add up. A correct copy then prints as "Entry 1 is right, but an earlier invoice's error lowered the balance by 1/2 of 1d."
 
 ## Calls
 

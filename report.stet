@@ -139,13 +139,10 @@ ExactFigure is Shown {
   }
 }
 
-// Prints as "£2 0s 4d", "£2 0s 4d and 1/2d" or "1/2d".
+// Prints as "£2 0s 4d", "£2 0s 4d and 1/2 of 1d" or "1/2 of 1d". A bare "1/2d" would read as 1s 2d.
 fn with_remainder(amount: Amount, remainder: Fraction) -> Text {
   if remainder.is_zero() { return "{amount}" }
   symbols = amount.ladder.symbols()
-  symbol = symbols[symbols.size - 1]
-
-  // Otherwise half of a "/4d" would be "1/2/4d", which reads as £1 2s 4d.
-  part = if symbol.has('/') { "{remainder}×{symbol}" } else { with_symbol("{remainder}", symbol) }
+  part = "{remainder} of {with_symbol("1", symbols[symbols.size - 1])}"
   if amount.is_zero() { part } else { "{amount} and {part}" }
 }

@@ -184,3 +184,44 @@ test "miscopies that cancel don't pass" {
 
   expect fields(report.true_balance) == "£3 7s 6d owed" and not report.passes()
 }
+
+test "a miscopy's line gives what it did, and then what the earlier error did" {
+  report = check([:brought_forward(undercharged(), :owed, lsd(4, 8, 6)), owed(lsd(4, 8, 6))])
+  expect "{report}" == """
+    Entry 1 is wrong under s: it should be £4 7s 6d owed, and it raised the balance by £0 1s 0d. An earlier invoice's error lowered the balance by £0 10s 0d.
+    The written balance is £4 8s 6d owed.
+    The true balance is £4 17s 6d owed.
+    The invoice doesn't pass.
+    """
+  expect findings(report)[0] == "1 wrong under s, £4 7s 6d owed, lowered £0 9s 0d"
+}
+
+test "a miscopy that cancels the earlier error has both parts, and no effect" {
+  report = check([:brought_forward(undercharged(), :owed, lsd(4, 17, 6)), owed(lsd(4, 17, 6))])
+  expect "{report}".lines()[0]
+    == "Entry 1 is wrong under s: it should be £4 7s 6d owed, and it raised the balance by £0 10s 0d. An earlier invoice's error lowered the balance by £0 10s 0d."
+  expect report.findings[0].effect is :unchanged
+}
+
+test "a discount below a miscopy lessens both of its parts" {
+  report = check([
+    :brought_forward(undercharged(), :owed, lsd(4, 8, 6)),
+    plain(lsd(5, 11, 6)),
+    discount(1, lsd(0, 10, 0)),
+    owed(lsd(9, 10, 0)),
+  ])
+
+  expect "{report}".lines()[0]
+    == "Entry 1 is wrong under s: it should be £4 7s 6d owed, and it raised the balance by £0 0s 11d and 2/5 of 1d. An earlier invoice's error lowered the balance by £0 9s 6d."
+}
+
+test "an earlier error that a whole discount wipes out gets no sentence" {
+  copied = lsd(4, 8, 6)
+  report = check([
+    :brought_forward(undercharged(), :owed, copied),
+    discount(20, copied),
+    owed(lsd(0, 0, 0)),
+  ])
+  expect "{report}".lines()[0]
+    == "Entry 1 is wrong under s: it should be £4 7s 6d owed, and it left the balance unchanged."
+}

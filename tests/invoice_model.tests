@@ -64,7 +64,10 @@ fn shift(effect: Effect) -> Number {
   }
 }
 
-data Note { judgment: Judgment, should_be: Number, effect: Number }
+// `own` is what the entry's own error did, and `inherited` is what an earlier invoice's did.
+data Note { judgment: Judgment, should_be: Number, own: Number, inherited: Number }
+
+fn Note.effect(self) -> Number { @own.plus(@inherited) }
 
 // An invoice's report, and the balances that the clerk noted for it.
 data Rendered { report: Report, written_balance: Number, true_balance: Number }
@@ -109,7 +112,7 @@ fn Clerk.move(edit self, sign: Int, exact: Number, written: Amount) {
     :wrong
   }
 
-  @notes.push(Note { judgment, should_be: exact, effect: error.times(int(sign)) })
+  @notes.push(Note { judgment, should_be: exact, own: error.times(int(sign)), inherited: int(0) })
   @running = @running.plus(number(written).times(int(sign)))
 }
 
@@ -153,7 +156,11 @@ fn Clerk.add_discount(edit self) {
   off = @any(@money)
   per = off.plus(@any(@money, Int(off.is_zero())))
   rate = number(off).over(number(per))
-  for edit note in @notes { note.effect = note.effect.minus(note.effect.times(rate)) }
+  for edit note in @notes {
+    note.own = note.own.minus(note.own.times(rate))
+    note.inherited = note.inherited.minus(note.inherited.times(rate))
+  }
+
   @true_balance = @true_balance.minus(@true_balance.times(rate))
 
   exact = @running.size().times(rate)
@@ -184,7 +191,13 @@ fn Clerk.judge_balance(self, error: Number) -> Judgment {
 fn Clerk.add_total(edit self) {
   (direction, written, total) = @write_balance(@running)
   error = total.minus(@running)
-  @notes.push(Note { judgment: @judge_balance(error), should_be: @running, effect: error })
+  @notes.push(Note {
+    judgment: @judge_balance(error),
+    should_be: @running,
+    own: error,
+    inherited: int(0),
+  })
+
   @running = total
   @entries.push(:total(direction, written))
 }
@@ -196,7 +209,8 @@ fn Clerk.bring_forward(edit self, earlier: Rendered) {
   @notes.push(Note {
     judgment: @judge_balance(miscopy),
     should_be: earlier.written_balance,
-    effect: miscopy.plus(inherited),
+    own: miscopy,
+    inherited,
   })
 
   @running = @running.plus(copied)
@@ -244,13 +258,15 @@ fn Clerk.spell_effect(self, effect: Number) -> Text {
 fn Clerk.lines(self) -> List<Text> {
   var lines = List<Text>()
   for index, note in @notes {
-    (opening, effect) = ("Entry {index + 1} is {note.judgment}", @spell_effect(note.effect))
+    opening = "Entry {index + 1} is {note.judgment}"
+    inherited = "earlier invoice's error {@spell_effect(note.inherited)}."
     if note.judgment != :right {
       is_balance = @entries[index] is :total(..) | :brought_forward(..)
       should_be = if is_balance { @spell_balance(note.should_be) } else { @spell(note.should_be) }
-      lines.push("{opening}: it should be {should_be}, and it {effect}.")
-    } else if note.effect.sign() != 0 {
-      lines.push("{opening}, but an earlier invoice's error {effect}.")
+      line = "{opening}: it should be {should_be}, and it {@spell_effect(note.own)}."
+      lines.push(if note.inherited.sign() == 0 { line } else { "{line} An {inherited}" })
+    } else if note.inherited.sign() != 0 {
+      lines.push("{opening}, but an {inherited}")
     }
   }
 
@@ -289,8 +305,8 @@ fn render(take rng: Rng, money: Ladder, earlier: [Rendered]) -> Rendered {
     expect finding.number == index + 1 and finding.judgment == note.judgment
     has_direction = clerk.entries[index] is :total(..) | :brought_forward(..)
     expect_figure(finding.should_be, note.should_be, has_direction)
-    expect shift(finding.effect).equals(note.effect)
-    expect (finding.effect is :unchanged) == (note.effect.sign() == 0)
+    expect shift(finding.effect).equals(note.effect())
+    expect (finding.effect is :unchanged) == (note.effect().sign() == 0)
     effects = effects.plus(shift(finding.effect))
   }
 

@@ -1,8 +1,5 @@
 # Notes
 
-## Open questions
-- **Whose effect is an error that's inherited from an earlier invoice?** A balance brought forward is judged against the earlier written balance, but the true balance takes in the earlier true one. Where those differ, rule 7 needs some finding to carry the difference. Here it's part of the effect of the balance brought forward. So one that's copied correctly is right and yet has an effect, and a miscopied one's effect is the miscopy and the inherited error together.
-
 ## Rules that must always hold
 1. Every place in a result is below its own base.
 2. Converting an amount to the smallest unit and back changes nothing.
@@ -16,6 +13,7 @@
 10. An invoice with nothing brought forward gets the same report as it did before balances could be brought forward, except for how a fraction prints, and where rule 12 applies.
 11. No report counts an invoice that has a reference twice.
 12. An invoice with a discount that's written as more than the running total never passes.
+13. The two parts that are given for a miscopy add up to exactly its effect.
 
 ## Other rules that a user would notice
 - The largest unit has no base and no limit, so no result overflows.
@@ -49,7 +47,7 @@
 - A line or a discount that isn't exact is rounded if it's written as a whole number of steps, and less than one step from exact, and isn't a discount of more than the running total. Otherwise it's wrong. The step is one smallest unit unless the caller gives another amount.
 - A total or a balance brought forward is never rounded. A wrong one names the smallest unit in which its error isn't zero, and the error counts direction, so 9s 6d written the wrong way is 19s out.
 - A finding gives exactly what should have been written, and its effect on the written balance, after the rates of all the discounts below it. To raise the balance is to move it against the buyer, even if it's in the buyer's favor.
-- The effect of a balance brought forward is measured from the earlier invoice's true balance.
+- The effect of a balance brought forward is measured from the earlier invoice's true balance, so a correct copy can have one. A miscopy's has two parts, each after the discounts below it: what the miscopy itself did, and what the earlier invoice's error did. Its printed line gives the first, and then the second in a sentence of its own unless that's zero.
 - The true balance is what the lines, the discounts and the earlier invoices' true balances come to with no slip and no rounding. An invoice passes when none of its own entries is wrong.
 - A printed report has a line for each entry that isn't right or that has an effect, then both balances and whether it passes. A zero has no direction.
 - A report's fraction is exact, however long, and is followed by "of" and one smallest unit as that figure prints in an amount, as in 3/4 of 1d, 1/2 of £1 or 1/2 of 1×8ths. A figure of less than one smallest unit prints as just that. A remainder that's printed by itself is 3/4.

@@ -99,6 +99,7 @@ fn main() {
 - Give each invoice a `reference`, which is any text, so that it can't be counted twice. If the same reference comes twice among an invoice and all those that it brings forward, directly or through others, the invoice is refused, as in `entry 2: the invoice "Jan" would be counted twice`.
 - An invoice with no reference is never itself a repeat. If it's brought forward twice, and brings no reference with it, the later invoice can still pass, and the true balance counts it twice.
 - If the earlier invoice's two balances differ, that error is part of this entry's `effect`, so that the effects still add up. A correct copy then prints as "Entry 1 is right, but an earlier invoice's error lowered the balance by 1/2 of 1d."
+- A miscopy's finding also has a `miscopy`, which parts its `effect` into its `own` and what's `inherited`. Its line gives them apart, as in "Entry 1 is wrong under s: it should be £4 7s 6d owed, and it raised the balance by £0 1s 0d. An earlier invoice's error lowered the balance by £0 10s 0d."
 
 ## Calls
 
@@ -139,7 +140,7 @@ These are proved for every ladder, and for amounts of any size:
 - **Remainders.** After `divide` or `divide_by_amount`, the answer and its remainder make up the whole, and the remainder is less than the divisor. After `price`, `convert` or `plus_converted`, the amount and its remainder come to the exact answer at the rate that was declared. That remainder is less than one smallest unit, and its `is_zero` is true only when nothing is left over.
 - **Ladders.** A ladder is accepted exactly when its bases are at least 2 and no symbol is blank or repeated. Two ladders are the same exactly when their names, symbols and bases are. Every call that adds, subtracts, compares or divides two amounts refuses one on another ladder, except that `==` is just false. A refused `add` or `push` changes nothing. `plus_converted` accepts exactly the two ladders that its conversion was declared for.
 - **Workings.** Each step adds its own unit's figures and the carry from the step before, and writes the true total's figure. `check` passes the true total and no other. Otherwise it gives the exact difference, which way it goes, and the smallest unit whose figure is wrong.
-- **An invoice's findings.** Each entry's judgment, what it should have been and its effect on the balance follow the rules in NOTES.md. A wrong total or balance brought forward names the smallest unit in which its error isn't zero.
+- **An invoice's findings.** Each entry's judgment, what it should have been and its effect on the balance follow the rules in NOTES.md. A wrong total or balance brought forward names the smallest unit in which its error isn't zero. A miscopy's two parts are its own error and the earlier invoice's, each after the discounts below it, and they add up to exactly its effect.
 - **An invoice's balances.** The written balance is the last total. The true balance is exactly what the lines, the discounts and the earlier invoices' true balances come to. The effects add up to exactly the written balance less the true one.
 - **Passing.** An invoice passes exactly when all four of these hold, so wrong entries that cancel never pass:
   - Each total equals the clerk's running total.

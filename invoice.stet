@@ -66,6 +66,11 @@ pub fn Invoice.check(self) -> Report fails InvoiceError {
       and every index, finding in result.findings { @has_finding(index, finding) }
   }
 
+  // The two parts of a miscopy add up to exactly its effect.
+  claim if succeeds {
+    every finding in result.findings { finding.parts_add_up() }
+  }
+
   // A wrong entry never passes, whatever the balances are, and nothing else stops an invoice.
   claim if succeeds {
     result.passes() == every index in 0..count { @is_fair(index) }
@@ -131,6 +136,10 @@ pub fn Invoice.check(self) -> Report fails InvoiceError {
     @entries[index].discounting_exactly(@running_total(index), @ladder)
   }
 
+  prove every index in 0..count { findings[index].parts_add_up() } by {
+    @splitting_an_effect(index, findings[index])
+  }
+
   Report {
     findings,
     written_balance: @ladder.balance(Ratio.whole(running_totals[@entries.size])),
@@ -163,20 +172,22 @@ fn Invoice.findings(
     due = changes[index].applied_to(before)
     after = Ratio.whole(running_totals[index + 1])
     slip = after.minus(due)
+    effect = @ladder.effect(slip.times(share_left))
 
     // The slip of a balance brought forward includes any error in the earlier invoice. That's part
     // of its effect, or the effects wouldn't add up, but the clerk only answers for the copying.
-    judgment = if entry is :brought_forward(earlier, ..) {
-      entry.judge(after.minus(before).minus(earlier.written_balance.to_ratio()), running, step)
+    own_slip = if entry is :brought_forward(earlier, ..) {
+      after.minus(before).minus(earlier.written_balance.to_ratio())
     } else {
-      entry.judge(slip, running, step)
+      take slip
     }
 
     finding = Finding {
       number: index + 1,
-      judgment,
+      judgment: entry.judge(own_slip, running, step),
       should_be: entry.should_be(before, due),
-      effect: @ladder.effect(slip.times(share_left)),
+      effect,
+      miscopy: entry.miscopy(own_slip, share_left),
     }
 
     proof {
@@ -238,6 +249,20 @@ fn Entry.judge(self, slip: Ratio, running: Integer, step: Nat) -> Judgment {
 
   steps = size.div_rem(step) else panic("a step isn't zero")
   if steps.remainder.is_zero() and slip.is_within(step) { :rounded } else { :wrong }
+}
+
+// Returns the two parts of the effect, if this is a balance that was copied with an error.
+// `share_left` is what the discounts below it leave.
+fn Entry.miscopy(self, error: Ratio, share_left: Ratio) -> Miscopy? {
+  :brought_forward(earlier, ..) = self else return none
+  if error.is_zero() { return none }
+
+  money = @written().ladder
+  inherited = earlier.written_balance.to_ratio().minus(earlier.true_balance.to_ratio())
+  Miscopy {
+    own: money.effect(error.times(share_left)),
+    inherited: money.effect(inherited.times(share_left)),
+  }
 }
 
 // Returns what should have been written, to take the running total from `before` to `due`.

@@ -243,6 +243,30 @@ pub spec fn ExactFigure.corrects(self, entry: Entry, running: Int, money: Ladder
   identical(@amount.ladder, money) and @value() == exact and @direction is none
 }
 
+// How far the written balance is above the true one.
+pub spec fn Report.error(self) -> Rational { @written_balance.value().minus(@true_balance.value()) }
+
+// Whether it has a miscopy's two parts just when the entry is one, and each is right.
+pub spec fn Finding.has_parts_of(
+  self,
+  entry: Entry,
+  running: Int,
+  share_left: Rational,
+  money: Ladder,
+) -> Bool {
+  :brought_forward(earlier, ..) = entry else return @miscopy is none
+  error = entry.error(running, money)
+  miscopy = @miscopy else return error == whole(0)
+  error != whole(0)
+    and miscopy.own.shows(error.times(share_left), money)
+    and miscopy.inherited.shows(earlier.error().times(share_left), money)
+}
+
+pub spec fn Finding.parts_add_up(self) -> Bool {
+  miscopy = @miscopy else return true
+  miscopy.own.value().plus(miscopy.inherited.value()) == @effect.value()
+}
+
 // Whether this is the right finding for the entry at this index.
 pub spec fn Invoice.has_finding(self, index: Int, finding: Finding) -> Bool {
   opaque
@@ -252,6 +276,7 @@ pub spec fn Invoice.has_finding(self, index: Int, finding: Finding) -> Bool {
     and entry.deserves(finding.judgment, entry.error(running, @ladder), running, @step_value())
     and finding.should_be.corrects(entry, running, @ladder)
     and finding.effect.shows(entry.slip(running, @ladder).times(@share_left(index + 1)), @ladder)
+    and finding.has_parts_of(entry, running, @share_left(index + 1), @ladder)
 }
 
 pub spec fn sum_of_effects(findings: [Finding]) -> Rational {

@@ -25,7 +25,19 @@ pub fn Report.passes(self) -> Bool {
 }
 
 // The entry's number counts from 1.
-pub data Finding { number: Int, judgment: Judgment, should_be: ExactFigure, effect: Effect }
+pub data Finding {
+  number: Int,
+  judgment: Judgment,
+  should_be: ExactFigure,
+  effect: Effect,
+
+  // Only a balance that's brought forward wrongly has this.
+  miscopy: Miscopy? = none,
+}
+
+// The two parts of a miscopied balance's effect: what the miscopy itself did, and what the earlier
+// invoice's error did. Each is after the discounts below it.
+pub data Miscopy { own: Effect, inherited: Effect }
 
 // A line or a discount is `wrong`, but a total or a balance brought forward is `wrong_under` the
 // symbol of the smallest unit in which its error isn't zero, and is never rounded.
@@ -99,11 +111,18 @@ Report is Shown {
 
 Finding is Shown {
   fn text(self) -> Text {
-    match (@judgment, @effect) {
-      (:right, :unchanged) => "Entry {@number} is right."
-      (:right, _) => "Entry {@number} is right, but an earlier invoice's error {@effect}."
-      else => "Entry {@number} is {@judgment}: it should be {@should_be}, and it {@effect}."
+    if @judgment is :right {
+      if @effect is :unchanged { return "Entry {@number} is right." }
+      return "Entry {@number} is right, but an earlier invoice's error {@effect}."
     }
+
+    own = @miscopy?.own else @effect
+    var text = "Entry {@number} is {@judgment}: it should be {@should_be}, and it {own}."
+    if @miscopy is some(miscopy) and miscopy.inherited is not :unchanged {
+      text.add(" An earlier invoice's error {miscopy.inherited}.")
+    }
+
+    text
   }
 }
 

@@ -75,6 +75,23 @@ proof fn Invoice.effects_add_up(self, findings: [Finding], index: Int) {
   }
 }
 
+// A copy is as far from the true balance as from the written one, plus the gap between those two.
+proof fn Invoice.splitting_an_effect(self, index: Int, finding: Finding) {
+  require @has_finding(index, finding)
+  claim finding.parts_add_up()
+
+  entry = @entries[index]
+  :brought_forward(earlier, ..) = entry else return
+  error = entry.error(@running_total(index), @ladder)
+  rational.going_by_way_of(
+    whole(entry.written_value()),
+    earlier.written_balance.value(),
+    earlier.true_balance.value(),
+  )
+  rational.commuting(error, earlier.error())
+  rational.distributing(error, earlier.error(), @share_left(index + 1))
+}
+
 proof fn Invoice.judging_fairly(self, index: Int, finding: Finding) {
   require @has_finding(index, finding)
   claim (finding.judgment is :right | :rounded) == @is_fair(index)

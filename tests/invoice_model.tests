@@ -307,6 +307,12 @@ fn render(take rng: Rng, money: Ladder, earlier: [Rendered]) -> Rendered {
     expect_figure(finding.should_be, note.should_be, has_direction)
     expect shift(finding.effect).equals(note.effect())
     expect (finding.effect is :unchanged) == (note.effect().sign() == 0)
+    is_miscopy = clerk.entries[index] is :brought_forward(..) and note.judgment != :right
+    expect (finding.miscopy is not none) == is_miscopy
+    if finding.miscopy is some(miscopy) {
+      expect shift(miscopy.own).equals(note.own) and shift(miscopy.inherited).equals(note.inherited)
+    }
+
     effects = effects.plus(shift(finding.effect))
   }
 

@@ -31,6 +31,13 @@ test "adding sterling to sterling doesn't blame an amount in Scots that isn't th
   expect pound.plus_converted(pound, twelve_to_one()) fails :different_ladders("Scots", "sterling")
 }
 
+test "sterling without farthings is told that the conversion is for another sterling" {
+  farthings = Ladder("sterling", "£", [("s", 20), ("d", 12), ("q", 4)])
+  conversion = Conversion(scots().of(12, "£"), farthings.of(1, "£"))
+  refusal = "{conversion.convert(lsd(1, 0, 0)).amount}" catch e { "{e}" }
+  expect refusal == "two ladders called sterling have different symbols or bases"
+}
+
 test "a conversion that makes no sense is refused" {
   expect Conversion(lsd(0, 1, 0), lsd(0, 2, 0)) fails :same_ladder
   expect Conversion(lsd(0, 0, 0), scots().of(1, "£")) fails :zero_divisor

@@ -1,4 +1,4 @@
-import mixedunits { Amount, Conversion, Line, Pricing, Rate, Report }
+import mixedunits { Amount, Conversion, Ladder, Line, Pricing, Rate, Report }
 import ./entries { check, fields, findings, owed }
 import ./samples { lsd, scots, sterling, weight }
 
@@ -40,6 +40,20 @@ test "a price on another ladder is refused without a conversion" {
 test "a conversion has to join the price's ladder and the invoice's" {
   conversion = Conversion(weight().of(1, "lb"), each(scots(), sterling()).of(1, "£"))
   expect check_line(seven_in_scots(), conversion, lsd(0, 6, 2)) fails :entry(
+    1,
+    :wrong_conversion("Scots", "sterling"),
+  )
+}
+
+test "a conversion for another ladder of the same name is refused for that" {
+  farthings = Ladder("sterling", "£", [("s", 20), ("d", 12), ("q", 4)])
+  (price, pound) = (scots().of(12, "£"), lsd(1, 0, 0))
+  conversion = Conversion(price, farthings.of(1, "£"))
+  refusal = "{check_line(:count(1, price), conversion, pound)}" catch e { "{e}" }
+  expect refusal == "entry 1: two ladders called sterling have different symbols or bases"
+
+  irish = Conversion(price, Ladder("Irish", "£", [("s", 20), ("d", 12)]).of(1, "£"))
+  expect check_line(:count(1, price), irish, pound) fails :entry(
     1,
     :wrong_conversion("Scots", "sterling"),
   )

@@ -1,5 +1,5 @@
 // A refusal over ladders has to lead the caller to the mistake, whichever call it comes from.
-import mixedunits { Amount, Column, Conversion, Ladder, Rate }
+import mixedunits { Amount, Column, Conversion, Invoice, Ladder, Line, Rate }
 import ./samples { scots, sterling, weight }
 
 // Each call that can refuse an amount for its ladder.
@@ -68,4 +68,63 @@ test "moving an amount from the ladder that's blamed to the one that's expected 
   fewer = call.mistakes(a, b, ladders) - 1
   expect (a.name() == given and call.mistakes(wanted, b, ladders) == fewer)
     or (b.name() == given and call.mistakes(a, wanted, ladders) == fewer)
+}
+
+// Each way to use a conversion.
+type Use = convert | plus_converted | invoice
+
+// Returns the refusal's message, if there is one. `convert` is only given `a`.
+fn Use.refusal(self, conversion: Conversion, a: Amount, b: Amount) -> Text? {
+  line = Line { pricing: :count(1, a), conversion, written: b }
+  {
+    match self {
+      :convert => _ = conversion.convert(a)
+      :plus_converted => _ = a.plus_converted(b, conversion)
+      :invoice =>
+        _ = Invoice { ladder: b.ladder, entries: [:charge(line), :total(:owed, b)] }.check()
+    }
+  } catch e {
+    return "{e}".trim_prefix("entry 1: ")
+  }
+
+  none
+}
+
+// One pound on each of six ladders, some of which share a name.
+fn pounds() -> List<Amount> {
+  var pounds = List<Amount>()
+  for (name, base) in [
+    ("sterling", 20),
+    ("sterling", 21),
+    ("sterling", 22),
+    ("Scots", 20),
+    ("Scots", 21),
+    ("Irish", 20),
+  ] {
+    pounds.push(Ladder(name, "£", [("s", base)]).of(1, "£"))
+  }
+
+  pounds
+}
+
+test "a ladder that only has the name of a conversion's side is refused for sharing that name" {
+  (all, use) = (pounds(), each(Use.all))
+  (one, other, a, b) = (all[each(0..6)], all[each(0..6)], all[each(0..6)], all[each(0..6)])
+  if one == other { return }
+
+  sides = [one.ladder, other.ladder]
+  given: List<Ladder> = if use is :convert { [a.ladder] } else { [a.ladder, b.ladder] }
+  namesakes = given.filter(
+    ladder => not sides.has(ladder) and sides.any(side => side.name() == ladder.name())
+  )
+  refusal = use.refusal(Conversion(one, other), a, b) else ""
+  if use is :invoice and a == b {
+    expect refusal == "there's a conversion, but the price is already on the invoice's ladder"
+  } else if not namesakes.is_empty() {
+    expect namesakes.any(
+      ladder => refusal == "two ladders called {ladder.name()} have different symbols or bases"
+    )
+  } else if one.ladder.name() != other.ladder.name() {
+    expect not refusal.contains("two ladders")
+  }
 }

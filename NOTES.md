@@ -1,5 +1,8 @@
 # Notes
 
+## Open questions
+- **Should a needless conversion be refused for a shared name?** A line that's already priced on the invoice's "sterling" may have a conversion for another "sterling". Here it's still refused as having nothing to convert, since mending the conversion's ladder wouldn't help.
+
 ## Rules that must always hold
 1. Every place in a result is below its own base.
 2. Converting an amount to the smallest unit and back changes nothing.
@@ -29,7 +32,7 @@
 - `==` on amounts from different ladders is false, where `compare` refuses them.
 - A rate may be between amounts on one ladder, as a discount is, and its price may be zero. A conversion needs two different ladders, and neither side can be zero.
 - Conversions don't chain: each joins only its own two ladders.
-- A refusal over ladders names the ladder of an amount that's out of place, and one that would do there.
+- A refusal over ladders names the ladder of an amount that's out of place, and one that would do there. But if a ladder is neither side of a conversion and has the name of one, `convert`, `plus_converted` and a converted line say that two ladders share that name, even if their other ladder is wrong too.
 - A wrong total's verdict names the smallest unit whose figure is wrong.
 
 ### Invoices

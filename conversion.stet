@@ -52,8 +52,11 @@ pub fn Conversion.convert(self, amount: Amount) -> Valuation fails Refusal {
     )
   }
 
-  is_backward = amount.ladder.is_same_as(@backward.quantity_ladder)
-  if is_backward { @backward.price(amount) } else { @forward.price(amount) }
+  if amount.ladder.is_same_as(@backward.quantity_ladder) { return @backward.price(amount) }
+  @forward.price(amount) catch refusal {
+    if @shared_name(amount.ladder) is some(name) { fail :different_ladders(name, name) }
+    fail refusal
+  }
 }
 
 // Returns the sum of two amounts on the conversion's two ladders, one on each. The sum is on this
@@ -79,6 +82,17 @@ fn Conversion.check_joins(self, a: Ladder, b: Ladder) fails Refusal {
 
   is_backward = a.is_same_as(@backward.quantity_ladder) or b.is_same_as(@backward.price_ladder)
   rate = if is_backward { @backward } else { @forward }
+  if a.is_same_as(rate.quantity_ladder) and b.is_same_as(rate.price_ladder) { return }
+
+  if (@shared_name(a) else @shared_name(b)) is some(name) { fail :different_ladders(name, name) }
   rate.quantity_ladder.check_same(a)
   rate.price_ladder.check_same(b)
+}
+
+// Returns the ladder's name if it's neither side of the conversion, but has the name of one. A
+// refusal says that first, since by the names alone the ladder seems to fit.
+fn Conversion.shared_name(self, ladder: Ladder) -> Text? {
+  (one, other) = (@forward.quantity_ladder, @forward.price_ladder)
+  if ladder.is_same_as(one) or ladder.is_same_as(other) { return none }
+  if ladder.name() == one.name() or ladder.name() == other.name() { ladder.name() } else { none }
 }

@@ -137,6 +137,8 @@ fn Line.converted(self, price: Ratio, priced_in: Ladder, money: Ladder) -> Ratio
   // Ignoring it could pass a price in pounds Scots that was entered as sterling.
   if priced_in.is_same_as(money) { fail :needless_conversion }
   conversion.check_joins(priced_in, money) catch _ {
+    shared = conversion.shared_name(priced_in) else conversion.shared_name(money)
+    if shared is some(name) { fail :different_ladders(name, name) }
     fail :wrong_conversion(priced_in.name(), money.name())
   }
 

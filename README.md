@@ -130,6 +130,8 @@ bench/main.stet times it. On one x86-64 machine, a million rows were totaled in 
 
 An invoice is worked out in exact fractions of the smallest unit (ratio.stet). One of 100,000 lines was checked in about 0.25 s, or 6 s when every line's rate was per a different quantity. Each discount lengthens the exact effects above it, so 100,000 rounded lines among 1,000 discounts took 0.4 s and 360 MB, with 3 s more to print. An account of 10,000 short invoices took 0.05 s, or 0.7 s with a discount and a rounded line on each.
 
+The reports of an account share their references in a tree (references.stet), so each needn't copy all those before it. With a reference on each invoice, an account of 10,000 took 0.1 s, and one of 300,000 took 4 s.
+
 ## What's proved, and what's tested
 
 These are proved for every ladder, and for amounts of any size:
@@ -160,8 +162,8 @@ Only tested:
 - All printing: amounts and their currency signs, a working's table, fractions, verdicts, an invoice's report and error messages.
 - That `lowest_terms` reduces a fraction as far as it can go, which rests on `big`'s unproved `gcd`.
 - Which `Refusal` or `LadderError` a refused call gives, and the reason in an `InvoiceError`, beyond what's said above of references.
-- That an invoice with nothing brought forward gets the same report as it did before that entry was added. Its findings and balances are proved to follow the same rules, but no claim compares the two versions.
-- That an invoice of 100,000 lines, or an account of 10,000 invoices, is checked within a few seconds (test/long_invoice.stet and test/long_account.stet).
+- That an invoice with nothing brought forward gets the same report as it did before that entry was added, but for the two exceptions in NOTES.md. Its findings and balances are proved to follow the rules, but no claim compares the two versions.
+- That an invoice of 100,000 lines, or an account of 10,000 invoices with references, is checked within a few seconds (test/long_invoice.stet and test/long_account.stet).
 
 Checked on every call, with a panic if it's not so:
 - That the rows given to `subtotal` are there.

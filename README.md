@@ -162,7 +162,6 @@ Only tested:
 - All printing: amounts and their currency signs, a working's table, fractions, verdicts, an invoice's report and error messages.
 - That `lowest_terms` reduces a fraction as far as it can go, which rests on `big`'s unproved `gcd`.
 - Which `Refusal` or `LadderError` a refused call gives, and the reason in an `InvoiceError`, beyond what's said above of references.
-- That an invoice with nothing brought forward gets the same report as it did before that entry was added, but for the two exceptions in NOTES.md. Its findings and balances are proved to follow the rules, but no claim compares the two versions.
 - That an invoice of 100,000 lines, or an account of 10,000 invoices with references, is checked within a few seconds (test/long_invoice.stet and test/long_account.stet).
 
 Checked on every call, with a panic if it's not so:

@@ -1,6 +1,6 @@
-import mixedunits { Entry, Invoice, Ladder, Line, Report }
+import mixedunits { Entry, Ladder, Line, Report }
 import ./entries { check, counted, discount, fields, findings, glue, in_favor, owed, plain }
-import ./samples { lsd, scots, sterling }
+import ./samples { lsd, scots }
 
 fn january() -> Report {
   check([counted(13, lsd(0, 7, 6), lsd(4, 17, 6)), owed(lsd(4, 17, 6))])
@@ -78,11 +78,10 @@ test "a balance that's copied the wrong way is out by twice its size" {
 }
 
 test "a balance is never rounded, whatever the step" {
-  report = Invoice {
-    ladder: sterling(),
-    entries: [:brought_forward(january(), :owed, lsd(4, 18, 0)), owed(lsd(4, 18, 0))],
+  report = check(
+    [:brought_forward(january(), :owed, lsd(4, 18, 0)), owed(lsd(4, 18, 0))],
     step: lsd(0, 1, 0),
-  }.check()
+  )
 
   expect findings(report)
     == ["1 wrong under d, £4 17s 6d owed, raised £0 0s 6d", "2 right, £4 18s 0d owed"]
@@ -111,7 +110,7 @@ test "an account runs over several invoices, and zero is the same both ways" {
 
 test "the earlier invoice and what's written both have to be on this invoice's ladder" {
   (ours, theirs) = (lsd(1, 0, 0), scots().of(1, "£"))
-  scottish = Invoice { ladder: scots(), entries: [plain(theirs), owed(theirs)] }.check()
+  scottish = check([plain(theirs), owed(theirs)], ladder: scots())
   entry: Entry = each(
     :brought_forward(scottish, :owed, ours),
     :brought_forward(scottish, :owed, theirs),
@@ -126,7 +125,7 @@ test "the earlier invoice and what's written both have to be on this invoice's l
 
 test "an earlier invoice on another ladder is refused, even with the same name and no balance" {
   other = Ladder("sterling", "£", [("s", 21), ("d", 12)])
-  earlier = Invoice { ladder: other, entries: [owed(other.zero())] }.check()
+  earlier = check([owed(other.zero())], ladder: other)
   expect check([:brought_forward(earlier, :owed, lsd(0, 0, 0)), owed(lsd(0, 0, 0))]) fails :entry(
     1,
     :different_ladders("sterling", "sterling"),
@@ -162,12 +161,7 @@ test "a miscopy's unit is found from the earlier written balance, and not the tr
 }
 
 test "remainders add up over an account, whatever each invoice's step" {
-  first = Invoice {
-    ladder: sterling(),
-    entries: [glue(lsd(0, 2, 0)), owed(lsd(0, 2, 0))],
-    step: lsd(0, 1, 0),
-  }.check()
-
+  first = check([glue(lsd(0, 2, 0)), owed(lsd(0, 2, 0))], step: lsd(0, 1, 0))
   second =
     check([:brought_forward(first, :owed, lsd(0, 2, 0)), glue(lsd(0, 1, 6)), owed(lsd(0, 3, 6))])
   third = check([:brought_forward(second, :owed, lsd(0, 3, 6)), owed(lsd(0, 3, 6))])

@@ -1,9 +1,7 @@
 import mixedunits { Conversion, Ladder, Valuation }
 import random
 import ./model { expect_valuation, nat, worth }
-import ./samples { any_amount, any_ladder, lsd, scots, weight }
-
-fn twelve_to_one() -> Conversion { Conversion(scots().of(12, "£"), lsd(1, 0, 0)) }
+import ./samples { any_amount, any_ladder, farthings, lsd, scots, twelve_to_one, weight }
 
 test "guineas convert to pounds and back" {
   guineas = Ladder("guineas", "gn", [("s", 21), ("d", 12)])
@@ -32,8 +30,7 @@ test "adding sterling to sterling doesn't blame an amount in Scots that isn't th
 }
 
 test "sterling without farthings is told that the conversion is for another sterling" {
-  farthings = Ladder("sterling", "£", [("s", 20), ("d", 12), ("q", 4)])
-  conversion = Conversion(scots().of(12, "£"), farthings.of(1, "£"))
+  conversion = twelve_to_one(english: farthings())
   refusal = "{conversion.convert(lsd(1, 0, 0)).amount}" catch e { "{e}" }
   expect refusal == "two ladders called sterling have different symbols or bases"
 }

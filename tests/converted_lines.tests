@@ -1,12 +1,9 @@
 import mixedunits { Amount, Conversion, Ladder, Line, Pricing, Rate, Report }
 import ./entries { check, fields, findings, owed }
-import ./samples { lsd, scots, sterling, weight }
+import ./samples { farthings, lsd, scots, sterling, twelve_to_one, weight }
 
-// £12 Scots to £1 sterling, declared either way round.
-fn exchange() -> Conversion {
-  (one, other) = (scots().of(12, "£"), lsd(1, 0, 0))
-  each(Conversion(one, other), Conversion(other, one))
-}
+// The test runs once with it declared each way round.
+fn exchange() -> Conversion { twelve_to_one(is_swapped: each(false, true)) }
 
 fn check_line(pricing: Pricing, conversion: Conversion?, written: Amount) -> Report {
   check([:charge(Line { pricing, conversion, written }), owed(written)])
@@ -46,9 +43,8 @@ test "a conversion has to join the price's ladder and the invoice's" {
 }
 
 test "a conversion for another ladder of the same name is refused for that" {
-  farthings = Ladder("sterling", "£", [("s", 20), ("d", 12), ("q", 4)])
   (price, pound) = (scots().of(12, "£"), lsd(1, 0, 0))
-  conversion = Conversion(price, farthings.of(1, "£"))
+  conversion = twelve_to_one(english: farthings())
   refusal = "{check_line(:count(1, price), conversion, pound)}" catch e { "{e}" }
   expect refusal == "entry 1: two ladders called sterling have different symbols or bases"
 

@@ -1,4 +1,4 @@
-import mixedunits { Entry, Invoice, Line, Rate, Report }
+import mixedunits { Entry, Line, Rate }
 import ./entries { check, counted, discount, fields, findings, in_favor, owed, plain }
 import ./samples { lsd, scots, sterling }
 
@@ -76,14 +76,10 @@ test "a discount that's written as more than the running total is wrong, and isn
   expect findings(report)[1] == "2 wrong, £0 1s 0d, lowered £1 19s 0d"
 }
 
-fn check_in_shillings(entries: [Entry]) -> Report {
-  Invoice { ladder: sterling(), entries: copy entries, step: lsd(0, 1, 0) }.check()
-}
-
 test "a discount can't be rounded up past the running total, whichever way that stands" {
   (line, shilling) = (Line { written: lsd(0, 0, 9) }, discount(1, lsd(0, 1, 0)))
-  charged = check_in_shillings([:charge(line), shilling, in_favor(lsd(0, 0, 3))])
-  credited = check_in_shillings([:credit(line), shilling, owed(lsd(0, 0, 3))])
+  charged = check([:charge(line), shilling, in_favor(lsd(0, 0, 3))], step: lsd(0, 1, 0))
+  credited = check([:credit(line), shilling, owed(lsd(0, 0, 3))], step: lsd(0, 1, 0))
   expect findings(charged)[1] == "2 wrong, £0 0s 0d + 9/20, lowered £0 0s 11d + 11/20"
   expect findings(credited)[1] == "2 wrong, £0 0s 0d + 9/20, raised £0 0s 11d + 11/20"
   expect not charged.passes() and not credited.passes()
@@ -93,8 +89,8 @@ test "a discount can't be rounded up past the running total, whichever way that 
 
 test "writing off a whole balance can be rounded down, but not up" {
   line = plain(lsd(0, 10, 6))
-  up = check_in_shillings([line, discount(20, lsd(0, 11, 0)), in_favor(lsd(0, 0, 6))])
-  down = check_in_shillings([line, discount(20, lsd(0, 10, 0)), owed(lsd(0, 0, 6))])
+  up = check([line, discount(20, lsd(0, 11, 0)), in_favor(lsd(0, 0, 6))], step: lsd(0, 1, 0))
+  down = check([line, discount(20, lsd(0, 10, 0)), owed(lsd(0, 0, 6))], step: lsd(0, 1, 0))
   expect up.findings[1].judgment == :wrong and not up.passes()
   expect down.findings[1].judgment == :rounded and down.passes()
 }
@@ -102,7 +98,7 @@ test "writing off a whole balance can be rounded down, but not up" {
 test "a discount can be rounded up to exactly the running total" {
   shilling = lsd(0, 1, 0)
   line: Entry = each(plain(shilling), :credit(Line { written: shilling }))
-  report = check_in_shillings([line, discount(19, shilling), owed(lsd(0, 0, 0))])
+  report = check([line, discount(19, shilling), owed(lsd(0, 0, 0))], step: lsd(0, 1, 0))
   expect report.findings[1].judgment == :rounded and report.passes()
 }
 

@@ -1,8 +1,6 @@
 // Short ways for the tests to write an invoice, and to read its report.
 import mixedunits { Amount, Entry, ExactFigure, Fraction, Invoice, Ladder, Line, Rate, Report }
-import ./samples { lsd, sterling, weight }
-
-pub fn paper() -> Ladder { Ladder("paper", "rm", [("qu", 20), ("sh", 24)]) }
+import ./samples { lsd, paper, sterling, weight }
 
 pub fn plain(written: Amount) -> Entry { :charge(Line { written }) }
 pub fn owed(written: Amount) -> Entry { :total(:owed, written) }
@@ -29,8 +27,13 @@ pub fn glue(written: Amount) -> Entry {
   :charge(Line { pricing: :quantity(weight().of(7, "lb"), rate), written })
 }
 
-pub fn check(entries: [Entry]) -> Report {
-  Invoice { ladder: sterling(), entries: copy entries }.check()
+pub fn check(
+  entries: [Entry],
+  ladder: Ladder = sterling(),
+  step: Amount? = none,
+  reference: Text? = none,
+) -> Report {
+  Invoice { ladder, entries: copy entries, step, reference }.check()
 }
 
 fn spelled(amount: Amount, remainder: Fraction) -> Text {

@@ -1,6 +1,6 @@
-import mixedunits { Invoice, Judgment, Ladder, Line }
+import mixedunits { Judgment, Line }
 import ./entries { check, counted, fields, findings, foolscap, glue, in_favor, owed, plain }
-import ./samples { lsd, sterling }
+import ./samples { farthings, lsd }
 
 test "a line that drops a halfpenny is rounded, and the invoice passes" {
   report = check([
@@ -62,13 +62,11 @@ test "only a total of zero passes, whichever way it's written" {
   expect findings(report) == ["1 right, £0 0s 0d"] and report.passes()
 }
 
-fn farthings() -> Ladder { Ladder("sterling", "£", [("s", 20), ("d", 12), ("f", 4)]) }
-
 // Judges a line that's exactly 1s 6d 3f, and a total, with a step of 1d.
 fn judge_glue(line: [Int], total: [Int]) -> List<Judgment> {
   money = farthings()
   entries = [glue(money.amount([0] + line)), owed(money.amount([0] + total))]
-  report = Invoice { ladder: money, entries, step: money.of(1, "d") }.check()
+  report = check(entries, ladder: money, step: money.of(1, "d"))
   report.findings.map(finding => finding.judgment)
 }
 
@@ -85,11 +83,6 @@ test "a line that's exactly one step out is wrong" {
   step = each(lsd(0, 0, 1), lsd(0, 0, 6))
   price = lsd(0, 10, 0)
   written = each(price.plus(step), price.minus(step))
-  invoice = Invoice {
-    ladder: sterling(),
-    entries: [counted(1, price, written), owed(written)],
-    step,
-  }
-
-  expect invoice.check().findings[0].judgment == :wrong and not invoice.check().passes()
+  report = check([counted(1, price, written), owed(written)], step: step)
+  expect report.findings[0].judgment == :wrong and not report.passes()
 }

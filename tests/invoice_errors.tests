@@ -1,6 +1,6 @@
-import mixedunits { Entry, Invoice, InvoiceError, Line, Rate }
-import ./entries { check, counted, owed, paper, plain }
-import ./samples { lsd, scots, sterling, weight }
+import mixedunits { Entry, InvoiceError, Line, Rate }
+import ./entries { check, counted, owed, plain }
+import ./samples { lsd, paper, scots, weight }
 
 test "an invoice has to end in a total" {
   expect check([]) fails :no_final_total
@@ -38,12 +38,9 @@ test "the first entry at fault is named, even if there's no final total" {
 }
 
 test "a step has to be some amount on the invoice's ladder" {
-  invoice = Invoice { ladder: sterling(), entries: [owed(lsd(0, 0, 0))] }
-  expect Invoice { ..invoice, step: lsd(0, 0, 0) }.check() fails :zero_step
-  expect Invoice { ..invoice, step: scots().of(1, "d") }.check() fails :step_ladder(
-    "sterling",
-    "Scots",
-  )
+  entries = [owed(lsd(0, 0, 0))]
+  expect check(entries, step: lsd(0, 0, 0)) fails :zero_step
+  expect check(entries, step: scots().of(1, "d")) fails :step_ladder("sterling", "Scots")
 }
 
 fn error_text(error: InvoiceError) -> Text { "{error}" }

@@ -1,9 +1,10 @@
 // A clerk writes random invoices, and notes what's wrong with each entry as the ticket words it.
 // The notes are in plain unreduced fractions, and share no code with the package's.
 import big { Integer, Nat }
-import mixedunits { Amount, Conversion, Direction, Effect, Entry, ExactFigure, Fraction, Invoice }
+import mixedunits { Amount, Conversion, Direction, Effect, Entry, ExactFigure, Fraction }
 import mixedunits { Judgment, Ladder, Line, Pricing, Rate, Report }
 import random { Rng }
+import ./entries { check }
 import ./model { nat, worth }
 import ./samples { any_amount, any_ladder, any_up_to, sterling }
 
@@ -294,7 +295,7 @@ fn render(take rng: Rng, money: Ladder, earlier: [Rendered]) -> Rendered {
   }
 
   clerk.add_total()
-  report = Invoice { ladder: money, entries: clerk.entries, step }.check()
+  report = check(clerk.entries, ladder: money, step: step)
   expect_figure(report.written_balance, clerk.running, true)
   expect_figure(report.true_balance, clerk.true_balance, true)
   expect report.findings.size == clerk.notes.size

@@ -1,5 +1,5 @@
-import mixedunits { Ladder, LadderError, Refusal, Verdict }
-import ./samples { lsd }
+import mixedunits { LadderError, Refusal, Verdict }
+import ./samples { farthings, lsd }
 
 fn refusal_text(refusal: Refusal) -> Text { "{refusal}" }
 
@@ -15,8 +15,7 @@ test refusal_text {
 }
 
 test "sterling with farthings and sterling without are told how they differ" {
-  farthings = Ladder("sterling", "£", [("s", 20), ("d", 12), ("q", 4)])
-  message = "{lsd(1, 0, 0).plus(farthings.zero())}" catch e { "{e}" }
+  message = "{lsd(1, 0, 0).plus(farthings().zero())}" catch e { "{e}" }
   expect message == "two ladders called sterling have different symbols or bases"
 }
 

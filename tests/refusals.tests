@@ -1,6 +1,7 @@
 // A refusal over ladders has to lead the caller to the mistake, whichever call it comes from.
-import mixedunits { Amount, Column, Conversion, Invoice, Ladder, Line, Rate }
-import ./samples { scots, sterling, weight }
+import mixedunits { Amount, Column, Conversion, Ladder, Line, Rate }
+import ./entries { check, owed }
+import ./samples { scots, sterling, twelve_to_one, weight }
 
 // Each call that can refuse an amount for its ladder.
 type Call =
@@ -18,7 +19,7 @@ type Call =
   | check
 
 fn Call.run(self, a: Amount, b: Amount) {
-  conversion = Conversion(scots().of(12, "£"), sterling().of(1, "£"))
+  conversion = twelve_to_one()
   var sum = a, column = Column(a.ladder)
   match self {
     :plus => _ = a.plus(b)
@@ -80,8 +81,7 @@ fn Use.refusal(self, conversion: Conversion, a: Amount, b: Amount) -> Text? {
     match self {
       :convert => _ = conversion.convert(a)
       :plus_converted => _ = a.plus_converted(b, conversion)
-      :invoice =>
-        _ = Invoice { ladder: b.ladder, entries: [:charge(line), :total(:owed, b)] }.check()
+      :invoice => _ = check([:charge(line), owed(b)], ladder: b.ladder)
     }
   } catch e {
     return "{e}".trim_prefix("entry 1: ")

@@ -1,15 +1,11 @@
-import mixedunits { Entry, Invoice, Report }
+import mixedunits { Entry, Report }
 import random
-import ./entries { counted, fields, owed, plain }
-import ./samples { lsd, scots, sterling }
-
-fn check_as(reference: Text?, entries: [Entry]) -> Report {
-  Invoice { ladder: sterling(), entries: copy entries, reference }.check()
-}
+import ./entries { check, counted, fields, owed, plain }
+import ./samples { lsd, scots }
 
 // An invoice for £4 17s 6d of books.
 fn books(reference: Text?) -> Report {
-  check_as(reference, [plain(lsd(4, 17, 6)), owed(lsd(4, 17, 6))])
+  check([plain(lsd(4, 17, 6)), owed(lsd(4, 17, 6))], reference: reference)
 }
 
 fn copied(earlier: Report) -> Entry {
@@ -18,24 +14,24 @@ fn copied(earlier: Report) -> Entry {
 
 // It only brings January's balance forward.
 fn march(reference: Text?) -> Report {
-  check_as(reference, [copied(books("Jan")), owed(lsd(4, 17, 6))])
+  check([copied(books("Jan")), owed(lsd(4, 17, 6))], reference: reference)
 }
 
 test "an invoice that's brought forward twice is refused, directly or through another" {
   second = each(march("Mar"), march(none), books("Jan"))
   entries = [copied(books("Jan")), copied(second), owed(lsd(9, 15, 0))]
-  expect check_as(none, entries) fails :entry(2, :repeated_reference("Jan"))
+  expect check(entries) fails :entry(2, :repeated_reference("Jan"))
 }
 
 test "an invoice can't bring forward one that has its own reference" {
   entries = [copied(march("Mar")), owed(lsd(4, 17, 6))]
-  expect check_as(none, entries).passes()
-  expect check_as("Jan", entries) fails :entry(1, :repeated_reference("Jan"))
+  expect check(entries).passes()
+  expect check(entries, reference: "Jan") fails :entry(1, :repeated_reference("Jan"))
 }
 
 test "two invoices with the same figures aren't a repeat" {
   (one, other) = each((books("Jan"), books("Feb")), (books(none), books(none)))
-  report = check_as(none, [copied(one), copied(other), owed(lsd(9, 15, 0))])
+  report = check([copied(one), copied(other), owed(lsd(9, 15, 0))])
   expect report.passes() and fields(report.true_balance) == "£9 15s 0d owed"
 }
 
@@ -44,22 +40,22 @@ test "a reference is any text, and repeats only if it's exactly the same" {
   (one, other) = (references[each(0..6)], references[each(0..6)])
   entries = [copied(books(one)), copied(books(other)), owed(lsd(9, 15, 0))]
   if one == other {
-    expect check_as(none, entries) fails :entry(2, :repeated_reference(_))
+    expect check(entries) fails :entry(2, :repeated_reference(_))
   } else {
-    expect check_as(none, entries).passes()
+    expect check(entries).passes()
   }
 }
 
 test "a repeat is a bad entry like any other, so the first one is named" {
   (january, pound) = (copied(books("Jan")), lsd(1, 0, 0))
   negative = counted(-1, pound, pound)
-  expect check_as(none, [january, negative, january]) fails :entry(2, :negative_count)
-  expect check_as(none, [january, january, negative]) fails :entry(2, :repeated_reference("Jan"))
+  expect check([january, negative, january]) fails :entry(2, :negative_count)
+  expect check([january, january, negative]) fails :entry(2, :repeated_reference("Jan"))
 }
 
 test "a repeat that's written on the wrong ladder is refused for that" {
   entry: Entry = :brought_forward(books("Jan"), :owed, scots().of(1, "£"))
-  expect check_as("Jan", [entry]) fails :entry(1, :different_ladders("sterling", "Scots"))
+  expect check([entry], reference: "Jan") fails :entry(1, :different_ladders("sterling", "Scots"))
 }
 
 // A report, and a plain list of the references of the invoices that it counts.
@@ -83,7 +79,7 @@ fn expect_only_repeats_refused(seed: Int) {
       references.extend(earlier.references)
     }
 
-    report = check_as(reference, entries + [owed(lsd(0, 0, 0))]) catch error {
+    report = check(entries + [owed(lsd(0, 0, 0))], reference: reference) catch error {
       expect error is :entry(number, :repeated_reference(named))
         and number == entries.size
         and repeats.has(named)

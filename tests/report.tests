@@ -1,4 +1,4 @@
-import mixedunits { Invoice, Ladder, Line, Rate }
+import mixedunits { Ladder, Line, Rate }
 import ./entries { check, counted, discount, foolscap, glue, in_favor, owed, plain }
 import ./samples { lsd, weight }
 
@@ -81,7 +81,7 @@ test "on a ladder of whole pounds, a fraction is of £1" {
   pound = ladder.of(1, "£")
   rate = Rate(pound, weight().of(1, "cwt"))
   line = Line { pricing: :quantity(weight().of(2, "qr"), rate), written: pound }
-  report = Invoice { ladder, entries: [:charge(line), owed(pound)] }.check()
+  report = check([:charge(line), owed(pound)], ladder: ladder)
   expect "{report.findings[0]}"
     == "Entry 1 is rounded: it should be 1/2 of £1, and it raised the balance by 1/2 of £1."
 }
@@ -91,7 +91,7 @@ fn three_and_a_half(symbol: Str) -> Text {
   ladder = Ladder("money", symbol, [])
   rate = Rate(ladder.amount([7]), weight().of(2, "lb"))
   line = Line { pricing: :quantity(weight().of(1, "lb"), rate), written: ladder.zero() }
-  "{Invoice { ladder, entries: [:charge(line), owed(ladder.zero())] }.check().true_balance}"
+  "{check([:charge(line), owed(ladder.zero())], ladder: ladder).true_balance}"
 }
 
 test three_and_a_half {

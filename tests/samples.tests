@@ -1,14 +1,28 @@
-// Ladders and amounts that the tests share.
+// Ladders, amounts and a conversion that the tests share.
 import big { Nat }
-import mixedunits { Amount, Ladder }
+import mixedunits { Amount, Conversion, Ladder }
 import random { Rng }
 
 pub fn sterling() -> Ladder { Ladder("sterling", "£", [("s", 20), ("d", 12)]) }
 pub fn scots() -> Ladder { Ladder("Scots", "£", [("s", 20), ("d", 12)]) }
 pub fn weight() -> Ladder { Ladder("avoirdupois", "cwt", [("qr", 4), ("lb", 28)]) }
+pub fn paper() -> Ladder { Ladder("paper", "rm", [("qu", 20), ("sh", 24)]) }
+
+// It has the same name as `sterling()`, but is another ladder.
+pub fn farthings() -> Ladder { Ladder("sterling", "£", [("s", 20), ("d", 12), ("f", 4)]) }
 
 pub fn lsd(pounds: Int, shillings: Int, pence: Int) -> Amount {
   sterling().amount([pounds, shillings, pence])
+}
+
+// £12 Scots to the pound sterling. If it's swapped, the sterling is declared first.
+pub fn twelve_to_one(
+  scottish: Ladder = scots(),
+  english: Ladder = sterling(),
+  is_swapped: Bool = false,
+) -> Conversion {
+  (twelve, one) = (scottish.of(12, "£"), english.of(1, "£"))
+  if is_swapped { Conversion(one, twelve) } else { Conversion(twelve, one) }
 }
 
 // Returns a number of any width up to `high`. It leans toward the ends of the range, where carries

@@ -1,19 +1,19 @@
-import mixedunits { Amount, Ladder, Step, Working }
+import mixedunits { Amount, Ladder, Step, Verdict, Working }
 import random
 import ./model { nat, total_worth, worth }
 import ./samples { any_amount, any_ladder, lsd, scots, sterling }
 
-fn invoice() -> Working {
+fn three_rows() -> Working {
   sterling().working([lsd(3, 14, 6), lsd(0, 19, 11), lsd(12, 10, 9)])
 }
 
 test "the pence are worked first, and then the shillings" {
-  expect invoice().steps == [
+  expect three_rows().steps == [
     Step { symbol: "d", carried_in: 0, sum: 26, written: 2, carried_out: 2 },
     Step { symbol: "s", carried_in: 2, sum: 45, written: 5, carried_out: 2 },
   ]
 
-  expect invoice().total == lsd(17, 5, 2)
+  expect three_rows().total == lsd(17, 5, 2)
 }
 
 test "a long column carries thousands" {
@@ -24,7 +24,7 @@ test "a long column carries thousands" {
 }
 
 test "the working prints as a table" {
-  expect "{invoice()}".lines() == [
+  expect "{three_rows()}".lines() == [
     "           £   s   d",
     "           3  14   6",
     "           0  19  11",
@@ -79,21 +79,27 @@ test "a sum of no rows, on a ladder of one unit" {
 }
 
 test "a wrong total is told by how much, and where it first goes wrong" {
-  expect invoice().check(lsd(17, 5, 2)) == :correct
-  expect invoice().check(lsd(17, 3, 2)) == :under(lsd(0, 2, 0), "s")
-  expect invoice().check(lsd(18, 5, 2)) == :over(lsd(1, 0, 0), "£")
+  expect three_rows().check(lsd(17, 5, 2)) == :correct
+  expect three_rows().check(lsd(17, 3, 2)) == :under(lsd(0, 2, 0), "s")
+  expect three_rows().check(lsd(18, 5, 2)) == :over(lsd(1, 0, 0), "£")
 
   // With two slips, it's the smaller unit that's named.
-  expect invoice().check(lsd(17, 8, 3)) == :over(lsd(0, 3, 1), "d")
-  expect invoice().check(lsd(17, 2, 1)) == :under(lsd(0, 3, 1), "d")
+  expect three_rows().check(lsd(17, 8, 3)) == :over(lsd(0, 3, 1), "d")
+  expect three_rows().check(lsd(17, 2, 1)) == :under(lsd(0, 3, 1), "d")
 
   // This clerk carried by tens.
-  expect "{invoice().check(lsd(19, 5, 6))}" == "£2 0s 4d too much, and first wrong under d"
+  expect "{three_rows().check(lsd(19, 5, 6))}" == "£2 0s 4d too much, and first wrong under d"
+}
+
+test "a verdict says which way the total is wrong" {
+  expect "{Verdict.correct}" == "correct"
+  expect "{Verdict.over(lsd(0, 1, 0), "s")}" == "£0 1s 0d too much, and first wrong under s"
+  expect "{Verdict.under(lsd(0, 0, 2), "d")}" == "£0 0s 2d too little, and first wrong under d"
 }
 
 test "a row or a total from another ladder is refused" {
   expect sterling().working([lsd(1, 0, 0), scots().zero()]) fails :different_ladders(_, _)
-  expect invoice().check(scots().amount([17, 5, 2])) fails :different_ladders(_, _)
+  expect three_rows().check(scots().amount([17, 5, 2])) fails :different_ladders(_, _)
 }
 
 test "each step adds its own figures, and the steps write the total" {

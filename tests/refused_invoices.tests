@@ -1,4 +1,6 @@
-import mixedunits { Entry, InvoiceError, Line, Rate }
+// Which invoices are refused, and for which fault. A fault that only a discount, a converted line,
+// a balance brought forward or a repeat can have is tested in the file on that subject.
+import mixedunits { Entry, Line, Rate }
 import ./entries { check, counted, owed, plain }
 import ./samples { lsd, paper, scots, weight }
 
@@ -41,18 +43,4 @@ test "a step has to be some amount on the invoice's ladder" {
   entries = [owed(lsd(0, 0, 0))]
   expect check(entries, step: lsd(0, 0, 0)) fails :zero_step
   expect check(entries, step: scots().of(1, "d")) fails :step_ladder("sterling", "Scots")
-}
-
-fn error_text(error: InvoiceError) -> Text { "{error}" }
-
-test error_text {
-  :zero_step                              => "the rounding step can't be zero"
-  :step_ladder("a", "b")                  => "the rounding step: an amount in b is on another ladder than a"
-  :entry(3, :different_ladders("a", "b")) => "entry 3: an amount in b is on another ladder than a"
-  :entry(1, :negative_count)              => "entry 1: a count can't be negative"
-  :entry(1, :wrong_conversion("a", "b"))  => "entry 1: the conversion doesn't join the price's ladder, a, to the invoice's, b"
-  :entry(1, :needless_conversion)         => "entry 1: there's a conversion, but the price is already on the invoice's ladder"
-  :entry(2, :discount_over_whole)         => "entry 2: a discount can't be more than the whole"
-  :entry(2, :repeated_reference("Jan"))   => "entry 2: the invoice \"Jan\" would be counted twice"
-  :no_final_total                         => "an invoice has to end in a total"
 }

@@ -1,7 +1,12 @@
 // A refusal over ladders has to lead the caller to the mistake, whichever call it comes from.
 import mixedunits { Amount, Column, Conversion, Ladder, Line, Rate }
 import ./entries { check, owed }
-import ./samples { scots, sterling, twelve_to_one, weight }
+import ./samples { farthings, lsd, scots, sterling, twelve_to_one, weight }
+
+test "sterling with farthings and sterling without are told how they differ" {
+  message = "{lsd(1, 0, 0).plus(farthings().zero())}" catch e { "{e}" }
+  expect message == "two ladders called sterling have different symbols or bases"
+}
 
 // Each call that can refuse an amount for its ladder.
 type Call =

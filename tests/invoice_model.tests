@@ -1,7 +1,7 @@
-// A clerk writes random invoices, and notes what's wrong with each entry as the ticket words it.
-// The notes are in plain unreduced fractions, and share no code with the package's.
+// A clerk writes random invoices, and notes what's wrong with each entry by the rules in README.md
+// and NOTES.md. The notes are in plain unreduced fractions, and share no code with the package's.
 import big { Integer, Nat }
-import mixedunits { Amount, Conversion, Direction, Effect, Entry, ExactFigure, Fraction }
+import mixedunits { Amount, Conversion, Direction, Effect, Entry, ExactFigure, Finding, Fraction }
 import mixedunits { Judgment, Ladder, Line, Pricing, Rate, Report }
 import random { Rng }
 import ./entries { check }
@@ -76,11 +76,15 @@ data Rendered { report: Report, written_balance: Number, true_balance: Number }
 data Clerk {
   rng: Rng,
   money: Ladder,
-  step: Number,
   running: Number,
   true_balance: Number,
+  step: Amount? = none,
   entries: List<Entry> = [],
   notes: List<Note> = [],
+}
+
+fn Clerk.step_size(self) -> Number {
+  if @step is some(step) { number(step) } else { int(1) }
 }
 
 // Most are small, so that running totals often cross zero or land on it.
@@ -95,24 +99,27 @@ fn Clerk.any(edit self, ladder: Ladder, least: Int = 0) -> Amount {
 // Returns an amount that's usually at or near this one, and often a whole number of steps.
 fn Clerk.write(edit self, exact: Number) -> Amount {
   if @rng.chance(0.1) { return @any(@money) }
-  unit = if @rng.chance(0.5) { @step } else { int(1) }
+  unit = if @rng.chance(0.5) { @step_size() } else { int(1) }
   near = exact.over(unit).floor().plus(int([0, 0, 0, 1, 1, -1, 2][@rng.below(7)])).times(unit)
   @money.from_smallest(near.above.magnitude)
 }
 
-// Notes a line or a discount, whose sign is 1 for a charge and -1 for a credit.
-fn Clerk.move(edit self, sign: Int, exact: Number, written: Amount) {
+fn Clerk.judge_line(self, exact: Number, written: Amount) -> Judgment {
   error = number(written).minus(exact)
-  steps = number(written).over(@step)
-  is_rounded = steps.equals(steps.floor()) and error.size().minus(@step).sign() < 0
-  judgment: Judgment = if error.sign() == 0 {
-    :right
-  } else if is_rounded {
-    :rounded
-  } else {
-    :wrong
-  }
+  if error.sign() == 0 { return :right }
+  steps = number(written).over(@step_size())
+  is_rounded = steps.equals(steps.floor()) and error.size().minus(@step_size()).sign() < 0
+  if is_rounded { :rounded } else { :wrong }
+}
 
+fn Clerk.judge_discount(self, exact: Number, written: Amount) -> Judgment {
+  is_too_much = number(written).minus(@running.size()).sign() > 0
+  if is_too_much { :wrong } else { @judge_line(exact, written) }
+}
+
+// Notes a line or a discount, whose sign is 1 for a charge and -1 for a credit.
+fn Clerk.move(edit self, sign: Int, exact: Number, written: Amount, judgment: Judgment) {
+  error = number(written).minus(exact)
   @notes.push(Note { judgment, should_be: exact, own: error.times(int(sign)), inherited: int(0) })
   @running = @running.plus(number(written).times(int(sign)))
 }
@@ -148,7 +155,7 @@ fn Clerk.add_line(edit self) {
   }
 
   sign = if @rng.chance(0.6) { 1 } else { -1 }
-  @move(sign, exact, line.written)
+  @move(sign, exact, line.written, @judge_line(exact, line.written))
   @true_balance = @true_balance.plus(exact.times(int(sign)))
   @entries.push(if sign > 0 { :charge(line) } else { :credit(line) })
 }
@@ -166,9 +173,7 @@ fn Clerk.add_discount(edit self) {
 
   exact = @running.size().times(rate)
   written = @write(exact)
-  is_too_much = number(written).minus(@running.size()).sign() > 0
-  @move(if @running.sign() < 0 { 1 } else { -1 }, exact, written)
-  if is_too_much { @notes[@notes.size - 1].judgment = :wrong }
+  @move(if @running.sign() < 0 { 1 } else { -1 }, exact, written, @judge_discount(exact, written))
   @entries.push(:discount(Rate(off, per), written))
 }
 
@@ -280,11 +285,10 @@ fn any_money(edit rng: Rng) -> Ladder {
   if rng.chance(0.5) { sterling() } else { any_ladder(edit rng, "money") }
 }
 
-// Writes and checks one invoice, which may bring forward any of the earlier ones.
-fn render(take rng: Rng, money: Ladder, earlier: [Rendered]) -> Rendered {
-  var clerk = Clerk { rng, money, step: int(1), running: int(0), true_balance: int(0) }
-  step: Amount? = if clerk.rng.chance(0.5) { clerk.any(money, 1) } else { none }
-  if step is some(amount) { clerk.step = number(amount) }
+// Returns a clerk who has written one invoice, which may bring forward any of the earlier ones.
+fn write_invoice(take rng: Rng, money: Ladder, earlier: [Rendered]) -> Clerk {
+  var clerk = Clerk { rng, money, running: int(0), true_balance: int(0) }
+  if clerk.rng.chance(0.5) { clerk.step = clerk.any(money, 1) }
   for _ in 0..clerk.rng.below(10) {
     match clerk.rng.below(if earlier.is_empty() { 5 } else { 7 }) {
       0 => clerk.add_total()
@@ -295,39 +299,52 @@ fn render(take rng: Rng, money: Ladder, earlier: [Rendered]) -> Rendered {
   }
 
   clerk.add_total()
-  report = check(clerk.entries, ladder: money, step: step)
-  expect_figure(report.written_balance, clerk.running, true)
-  expect_figure(report.true_balance, clerk.true_balance, true)
-  expect report.findings.size == clerk.notes.size
+  clerk
+}
+
+// Has the package check what the clerk wrote.
+fn Clerk.render(self) -> Rendered {
+  report = check(@entries, ladder: @money, step: @step)
+  Rendered { report, written_balance: @running, true_balance: @true_balance }
+}
+
+fn expect_finding(finding: Finding, entry: Entry, note: Note) {
+  expect finding.judgment == note.judgment
+  expect_figure(finding.should_be, note.should_be, entry is :total(..) | :brought_forward(..))
+  expect shift(finding.effect).equals(note.effect())
+  expect (finding.effect is :unchanged) == (note.effect().sign() == 0)
+  is_miscopy = entry is :brought_forward(..) and note.judgment != :right
+  expect (finding.miscopy is not none) == is_miscopy
+  if finding.miscopy is some(miscopy) {
+    expect shift(miscopy.own).equals(note.own) and shift(miscopy.inherited).equals(note.inherited)
+  }
+}
+
+// Compares every field of the report, and every word that it prints, with the clerk's notes.
+fn Clerk.expect_report(self, report: Report) {
+  expect_figure(report.written_balance, @running, true)
+  expect_figure(report.true_balance, @true_balance, true)
+  expect report.findings.size == @notes.size
 
   var effects = int(0)
-  for index, note in clerk.notes {
-    finding = report.findings[index]
-    expect finding.number == index + 1 and finding.judgment == note.judgment
-    has_direction = clerk.entries[index] is :total(..) | :brought_forward(..)
-    expect_figure(finding.should_be, note.should_be, has_direction)
-    expect shift(finding.effect).equals(note.effect())
-    expect (finding.effect is :unchanged) == (note.effect().sign() == 0)
-    is_miscopy = clerk.entries[index] is :brought_forward(..) and note.judgment != :right
-    expect (finding.miscopy is not none) == is_miscopy
-    if finding.miscopy is some(miscopy) {
-      expect shift(miscopy.own).equals(note.own) and shift(miscopy.inherited).equals(note.inherited)
-    }
-
+  for index, finding in report.findings {
+    expect finding.number == index + 1
+    expect_finding(finding, @entries[index], @notes[index])
     effects = effects.plus(shift(finding.effect))
   }
 
-  expect effects.equals(clerk.running.minus(clerk.true_balance))
-  expect report.passes() == not clerk.notes.any(note => note.judgment is :wrong | :wrong_under(_))
+  expect effects.equals(@running.minus(@true_balance))
+  expect report.passes() == not @notes.any(note => note.judgment is :wrong | :wrong_under(_))
   verdict = if report.passes() { "passes" } else { "doesn't pass" }
-  expect "{report}" == "{clerk.lines().join("\n")}\nThe invoice {verdict}."
-  Rendered { report, written_balance: clerk.running, true_balance: clerk.true_balance }
+  expect "{report}" == "{@lines().join("\n")}\nThe invoice {verdict}."
 }
 
 fn expect_agreement(seed: Int) {
   var rng = random.new(seed)
   money = any_money(edit rng)
-  report = render(rng, money, []).report
+  clerk = write_invoice(rng, money, [])
+  report = clerk.render().report
+  clerk.expect_report(report)
 
   // With nothing brought forward, a right entry is never printed.
   expect "{report}".lines().size == report.findings.count(finding => finding.judgment != :right) + 3
@@ -337,7 +354,9 @@ fn expect_agreement_on_account(seed: Int) {
   var rng = random.new(seed), account = List<Rendered>()
   money = any_money(edit rng)
   for _ in 0..4 {
-    rendered = render(random.new(rng.below(Int.max_value())), money, account)
+    clerk = write_invoice(random.new(rng.below(Int.max_value())), money, account)
+    rendered = clerk.render()
+    clerk.expect_report(rendered.report)
     account.push(rendered)
   }
 }

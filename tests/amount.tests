@@ -20,6 +20,14 @@ test "any other symbol follows its figure, even if it has a sign in it" {
   expect "{Ladder("money", symbol, []).amount([3])}" == "3{symbol}"
 }
 
+test "a space is part of a symbol" {
+  paper = Ladder("paper", " reams", [(" quires", 20)])
+  expect "{paper.of(47, " quires")}" == "2 reams 7 quires"
+  refusal = "{paper.of(1, "reams")}" catch e { "{e}" }
+  expect refusal == "the ladder has no unit reams"
+  expect "{Ladder("money", "s", [(" s", 12)]).of(13, " s")}" == "1s 1 s"
+}
+
 test "a number that can't run into the figure needs nothing to part them" {
   symbol = each("/4d", "m3", " vols 8vo", "万")
   expect "{Ladder("goods", symbol, []).amount([3])}" == "3{symbol}"

@@ -1,6 +1,6 @@
-import mixedunits { Entry, Ladder, Line, Report }
+import mixedunits { Entry, Ladder, Line, Rate, Report }
 import ./entries { check, counted, discount, fields, findings, glue, in_favor, owed, plain }
-import ./samples { lsd, scots }
+import ./samples { lsd, scots, weight }
 
 fn january() -> Report {
   check([counted(13, lsd(0, 7, 6), lsd(4, 17, 6)), owed(lsd(4, 17, 6))])
@@ -218,4 +218,24 @@ test "an earlier error that a whole discount wipes out gets no sentence" {
   ])
   expect "{report}".lines()[0]
     == "Entry 1 is wrong under s: it should be £4 7s 6d owed, and it left the balance unchanged."
+}
+
+test "a rounded credit that's copied the wrong way has both parts lessened by two discounts" {
+  rate = Rate(lsd(1, 5, 0), weight().of(1, "cwt"))
+  returned = Line { pricing: :quantity(weight().of(7, "lb"), rate), written: lsd(0, 1, 6) }
+  earlier = check([:credit(returned), in_favor(lsd(0, 1, 6))])
+  report = check([
+    :brought_forward(earlier, :owed, lsd(0, 1, 6)),
+    plain(lsd(1, 18, 6)),
+    discount(1, lsd(0, 2, 0)),
+    discount(10, lsd(0, 19, 0)),
+    owed(lsd(0, 19, 0)),
+  ])
+
+  expect "{report}" == """
+    Entry 1 is wrong under s: it should be £0 1s 6d in the buyer's favor, and it raised the balance by £0 1s 5d and 1/10 of 1d. An earlier invoice's error raised the balance by 57/160 of 1d.
+    The written balance is £0 19s 0d owed.
+    The true balance is £0 17s 6d and 87/160 of 1d owed.
+    The invoice doesn't pass.
+    """
 }

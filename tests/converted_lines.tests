@@ -1,5 +1,5 @@
 import mixedunits { Amount, Conversion, Ladder, Line, Pricing, Rate, Report }
-import ./entries { check, fields, findings, owed }
+import ./entries { check, fields, findings, in_favor, owed }
 import ./samples { farthings, lsd, scots, sterling, twelve_to_one, weight }
 
 // The test runs once with it declared each way round.
@@ -16,6 +16,17 @@ test "7 at 10s 6d Scots is rounded up to 6s 2d sterling" {
   expect findings(report)
     == ["1 rounded, £0 6s 1d + 1/2, raised £0 0s 0d + 1/2", "2 right, £0 6s 2d owed"]
   expect report.passes()
+}
+
+test "a converted credit that's rounded up lowers the balance" {
+  returned = Line { pricing: seven_in_scots(), conversion: exchange(), written: lsd(0, 6, 2) }
+  report = check([:credit(returned), in_favor(lsd(0, 6, 2))])
+  expect "{report}" == """
+    Entry 1 is rounded: it should be £0 6s 1d and 1/2 of 1d, and it lowered the balance by 1/2 of 1d.
+    The written balance is £0 6s 2d in the buyer's favor.
+    The true balance is £0 6s 1d and 1/2 of 1d in the buyer's favor.
+    The invoice passes.
+    """
 }
 
 test "a price at a rate isn't rounded before it's converted" {

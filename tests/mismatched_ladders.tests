@@ -89,10 +89,26 @@ fn Use.refusal(self, conversion: Conversion, a: Amount, b: Amount) -> Text? {
       :invoice => _ = check([:charge(line), owed(b)], ladder: b.ladder)
     }
   } catch e {
-    return "{e}".trim_prefix("entry 1: ")
+    return "{e}"
   }
 
   none
+}
+
+test "when both sides of a conversion have namesakes, the first amount's is named" {
+  scots_farthings = Ladder("Scots", "£", [("s", 20), ("d", 12), ("f", 4)])
+  conversion = twelve_to_one(scots_farthings, farthings(), is_swapped: each(false, true))
+  (twelve, pound) = (scots().of(12, "£"), lsd(1, 0, 0))
+  expect Use.invoice.refusal(conversion, twelve, pound)
+    == "entry 1: two ladders called Scots have different symbols or bases"
+  expect Use.plus_converted.refusal(conversion, pound, twelve)
+    == "two ladders called sterling have different symbols or bases"
+  expect Use.plus_converted.refusal(conversion, twelve, pound)
+    == "two ladders called Scots have different symbols or bases"
+
+  // Mending the conversion's ladders wouldn't help a line that has nothing to convert.
+  expect Use.invoice.refusal(conversion, pound, pound)
+    == "entry 1: there's a conversion, but the price is already on the invoice's ladder"
 }
 
 // One pound on each of six ladders, some of which share a name.
@@ -122,7 +138,7 @@ test "a ladder that only has the name of a conversion's side is refused for shar
   namesakes = given.filter(
     ladder => not sides.has(ladder) and sides.any(side => side.name() == ladder.name())
   )
-  refusal = use.refusal(Conversion(one, other), a, b) else ""
+  refusal = (use.refusal(Conversion(one, other), a, b) else "").trim_prefix("entry 1: ")
   if use is :invoice and a == b {
     expect refusal == "there's a conversion, but the price is already on the invoice's ladder"
   } else if not namesakes.is_empty() {

@@ -1,6 +1,6 @@
 // Which invoices are refused, and for which fault. A fault that only a discount, a converted line,
 // a balance brought forward or a repeat can have is tested in the file on that subject.
-import mixedunits { Entry, Line, Rate }
+import mixedunits { Amount, Entry, Line, Rate }
 import ./entries { check, counted, owed, plain }
 import ./samples { lsd, paper, scots, weight }
 
@@ -43,4 +43,30 @@ test "a step has to be some amount on the invoice's ladder" {
   entries = [owed(lsd(0, 0, 0))]
   expect check(entries, step: lsd(0, 0, 0)) fails :zero_step
   expect check(entries, step: scots().of(1, "d")) fails :step_ladder("sterling", "Scots")
+}
+
+// Returns the refusal's message, or the report if there's no refusal.
+fn outcome(entries: [Entry], step: Amount? = none) -> Text {
+  "{check(entries, step: step)}" catch error { "{error}" }
+}
+
+test "a step's ladder is refused before its size, and a bad step before any entry" {
+  entries = [counted(-1, lsd(1, 0, 0), lsd(1, 0, 0))]
+  expect outcome(entries, scots().zero())
+    == "the rounding step: an amount in Scots is on another ladder than sterling"
+  expect outcome(entries, lsd(0, 0, 0)) == "the rounding step can't be zero"
+  expect outcome(entries) == "entry 1: a count can't be negative"
+}
+
+test "a line is refused for its written ladder, then its count, and then its price's ladder" {
+  (pound, twelve) = (lsd(1, 0, 0), scots().of(12, "£"))
+  expect outcome([counted(-1, pound, twelve), owed(pound)])
+    == "entry 1: an amount in Scots is on another ladder than sterling"
+  expect outcome([counted(-1, twelve, pound), owed(pound)]) == "entry 1: a count can't be negative"
+}
+
+test "a discount is refused for its rate's ladder before its size" {
+  (pound, rate) = (lsd(1, 0, 0), Rate(scots().of(21, "s"), scots().of(1, "£")))
+  expect outcome([:discount(rate, pound), owed(pound)])
+    == "entry 1: an amount in Scots is on another ladder than sterling"
 }

@@ -35,6 +35,25 @@ test "two invoices with the same figures aren't a repeat" {
   expect report.passes() and fields(report.true_balance) == "£9 15s 0d owed"
 }
 
+test "an invoice with no reference repeats the one that it brings, and a refusal uses nothing up" {
+  january = books("Jan")
+  earlier = check([copied(january), owed(lsd(4, 17, 6))])
+  entries = [copied(earlier), copied(earlier), owed(lsd(9, 15, 0))]
+  refusal = "{check(entries)}" catch error { "{error}" }
+  expect refusal == "entry 2: the invoice \"Jan\" would be counted twice"
+
+  again = check([copied(january), owed(lsd(4, 17, 6))])
+  expect again.passes() and fields(again.written_balance) == "£4 17s 6d owed"
+  expect fields(again.true_balance) == "£4 17s 6d owed"
+}
+
+test "an invoice that has no reference, and brings none, can be counted twice" {
+  january = books(none)
+  report = check([copied(january), copied(january), owed(lsd(9, 15, 0))])
+  expect report.passes() and fields(report.written_balance) == "£9 15s 0d owed"
+  expect fields(report.true_balance) == "£9 15s 0d owed"
+}
+
 test "a reference is any text, and repeats only if it's exactly the same" {
   references: List<Text> = ["", " ", "Jan", "jan", "Jan ", "№ 1\n"]
   (one, other) = (references[each(0..6)], references[each(0..6)])

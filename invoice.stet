@@ -148,69 +148,6 @@ pub fn Invoice.check(self) -> Report fails InvoiceError {
   }
 }
 
-// It works from the bottom up, since a slip's effect depends on the discounts below it.
-fn Invoice.findings(
-  self,
-  changes: [Change],
-  running_totals: [Integer],
-  step: Nat,
-) -> List<Finding> {
-  require changes.size == @entries.size, running_totals.size == @entries.size + 1
-  proved require @fits_up_to(@entries.size), step.value() == @step_value(), @step_fits()
-  proved require every at, change in changes { change.is_that_of(@entries[at], @ladder) }
-  proved require every at, total in running_totals { total.value() == @running_total(at) }
-
-  claim result.size == @entries.size and every at, finding in result { @has_finding(at, finding) }
-
-  var findings = List<Finding>(), share_left = Ratio.whole(Integer.from_int(1))
-  for index, entry in reverse @entries {
-    invariant findings.size == @entries.size - index and share_left.value() == @share_left(index)
-    invariant every at, found in findings { @has_finding(@entries.size - 1 - at, found) }
-
-    running = running_totals[index]
-    before = Ratio.whole(running)
-    due = changes[index].applied_to(before)
-    after = Ratio.whole(running_totals[index + 1])
-    slip = after.minus(due)
-    effect = @ladder.effect(slip.times(share_left))
-
-    // The slip of a balance brought forward includes any error in the earlier invoice. That's part
-    // of its effect, or the effects wouldn't add up, but the clerk only answers for the copying.
-    own_slip = if entry is :brought_forward(earlier, ..) {
-      after.minus(before).minus(earlier.written_balance.to_ratio())
-    } else {
-      take slip
-    }
-
-    finding = Finding {
-      number: index + 1,
-      judgment: entry.judge(own_slip, running, step),
-      should_be: entry.should_be(before, due),
-      effect,
-      miscopy: entry.miscopy(own_slip, share_left),
-    }
-
-    proof {
-      changes[index].is_exact(entry, @ladder, before.value())
-      entry.slip_is(@running_total(index), @ladder)
-      if entry is :brought_forward(..) {
-        entry.miscopy_is(@running_total(index), @ladder)
-      } else {
-        entry.slip_decides(finding.judgment, @running_total(index), step.value(), @ladder)
-      }
-
-      rational.identities(share_left.value())
-    }
-
-    prove @has_finding(index, finding)
-    findings.push(finding)
-    if changes[index] is :scale(share) { share_left = share_left.times(share) }
-  }
-
-  findings.reverse()
-  findings
-}
-
 // Returns the step as a count of the smallest unit.
 fn Invoice.rounding_step(self) -> Nat fails InvoiceError {
   claim succeeds == @step_fits() and not fails :entry(..)
@@ -220,56 +157,4 @@ fn Invoice.rounding_step(self) -> Nat fails InvoiceError {
   if not @ladder.is_same_as(step.ladder) { fail :step_ladder(@ladder.name(), step.ladder.name()) }
   if step.is_zero() { fail :zero_step }
   step.to_smallest()
-}
-
-// The slip is the running total that the entry left, less the one that the clerk should have had.
-// `running` is the one before the entry.
-fn Entry.judge(self, slip: Ratio, running: Integer, step: Nat) -> Judgment {
-  claim if not @is_a_balance() or slip.value().below == 1 {
-    @deserves(result, slip.value(), running.value(), step.value())
-  }
-
-  if slip.is_zero() { return :right }
-  if self is :total(_, written) | :brought_forward(_, _, written) {
-    error = written.ladder.size_of(slip)
-    unit = error.amount.smallest_unit_used()
-    proof {
-      if slip.value().below == 1 {
-        has_no_remainder(error.amount, error.remainder, slip.value())
-      }
-
-      error.amount.names_its_unit(unit)
-    }
-
-    return :wrong_under(written.ladder.symbols()[unit])
-  }
-
-  size = @written().to_smallest()
-  if self is :discount(..) and size.compare(running.magnitude) > 0 { return :wrong }
-
-  steps = size.div_rem(step) else panic("a step isn't zero")
-  if steps.remainder.is_zero() and slip.is_within(step) { :rounded } else { :wrong }
-}
-
-// Returns the two parts of the effect, if this is a balance that was copied with an error.
-// `share_left` is what the discounts below it leave.
-fn Entry.miscopy(self, error: Ratio, share_left: Ratio) -> Miscopy? {
-  :brought_forward(earlier, ..) = self else return none
-  if error.is_zero() { return none }
-
-  money = @written().ladder
-  inherited = earlier.written_balance.to_ratio().minus(earlier.true_balance.to_ratio())
-  Miscopy {
-    own: money.effect(error.times(share_left)),
-    inherited: money.effect(inherited.times(share_left)),
-  }
-}
-
-// Returns what should have been written, to take the running total from `before` to `due`.
-fn Entry.should_be(self, before: Ratio, due: Ratio) -> ExactFigure {
-  money = @written().ladder
-  if self is :total(..) { return money.balance(due) }
-  if self is :brought_forward(earlier, ..) { return earlier.written_balance }
-  Valuation { amount, remainder } = money.size_of(due.minus(before))
-  ExactFigure { amount, remainder, direction: none }
 }

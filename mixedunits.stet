@@ -9,7 +9,7 @@ pub module
 must only panic explicitly
 
 part ladder, amount, smallest, adding, scaling, rate, conversion, column, working
-part entry, invoice, report
+part entry, invoice, judging, report
 
 // These are only for the claims, and aren't built.
 part meaning, proofs/identity, proofs/words, proofs/reading, proofs/making, proofs/order

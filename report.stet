@@ -77,6 +77,12 @@ fn Ladder.balance(self, balance: Ratio) -> ExactFigure {
   ExactFigure { amount, remainder, direction }
 }
 
+// A line's or a discount's figure has no direction.
+fn Ladder.unsigned_figure(self, number: Ratio) -> ExactFigure {
+  Valuation { amount, remainder } = @size_of(number)
+  ExactFigure { amount, remainder, direction: none }
+}
+
 // Returns this many of the smallest unit, without its sign.
 fn Ladder.size_of(self, number: Ratio) -> Valuation {
   claim identical(result.amount.ladder, self)

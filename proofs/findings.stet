@@ -79,10 +79,13 @@ proof fn Entry.miscopy_is(self, running: Int, money: Ladder) {
 }
 
 // Any other entry is judged by its error's size, and so can be by its slip.
-proof fn Entry.slip_decides(self, judgment: Judgment, running: Int, step: Int, money: Ladder) {
+proof fn Entry.slip_decides(self, running: Int, step: Int, money: Ladder) {
   require self is not :brought_forward(..)
-  claim @deserves(judgment, @slip(running, money), running, step)
-    == @deserves(judgment, @error(running, money), running, step)
+  claim every judgment: Judgment {
+    @deserves(judgment, @slip(running, money), running, step)
+      == @deserves(judgment, @error(running, money), running, step)
+  }
+
   claim if self is :total(..) { @slip(running, money).below == 1 }
 
   error = @error(running, money)

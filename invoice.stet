@@ -87,22 +87,53 @@ pub fn Invoice.check(self) -> Report fails InvoiceError {
   }
 
   step = @rounding_step()
-  var changes = List<Change>(), running_totals: List<Integer> = [Integer.from_int(0)]
-  var true_balance = Ratio.whole(Integer.from_int(0)), counted = References(@reference)
-  for index, entry in @entries {
-    invariant @fits_up_to(index) and changes.size == index and running_totals.size == index + 1
-    invariant true_balance.value() == @true_balance(index)
-    invariant every reference: Text {
-      @times_counted(reference, index) == Int(counted.has(reference))
-    }
+  tally = @tally()
+  if @entries.last() is not some(:total(..)) { fail :no_final_total }
 
-    // These two are what `findings` relies on.
-    invariant every at, earlier in changes { earlier.is_that_of(@entries[at], @ladder) }
-    invariant every at, total in running_totals { total.value() == @running_total(at) }
+  findings = @findings(tally, step)
+  proof @making_a_sound_report(findings)
+  Report {
+    findings,
+    written_balance: @ladder.balance(Ratio.whole(tally.running_totals[@entries.size])),
+    true_balance: @ladder.balance(tally.true_balance),
+    references: take tally.references,
+  }
+}
+
+// What one pass down an invoice gathers.
+data Tally {
+  // What each entry should do to a balance.
+  changes: List<Change>,
+
+  // The clerk's, from the zero before the first entry to the one after the last.
+  running_totals: List<Integer>,
+  true_balance: Ratio,
+  references: References,
+}
+
+// Goes down the entries, and refuses the first that's bad.
+fn Invoice.tally(self) -> Tally fails InvoiceError {
+  spec count = @entries.size
+  claim succeeds == @is_good_up_to(count) and (succeeds or fails :entry(..))
+  claim if fails :entry(number, _) {
+    @is_good_up_to(number - 1) and not @is_good_up_to(number) and number <= count
+  }
+
+  claim if fails :entry(number, :repeated_reference(reference)) {
+    @times_counted(reference, number) > 1
+  }
+
+  claim if succeeds { result.is_that_of(self, count) }
+
+  var changes = List<Change>(), running_totals: List<Integer> = [Integer.from_int(0)]
+  var true_balance = Ratio.whole(Integer.from_int(0)), references = References(@reference)
+  for index, entry in @entries {
+    invariant @fits_up_to(index)
+    invariant Tally { changes, running_totals, true_balance, references }.is_that_of(self, index)
 
     change = entry.change(@ladder) catch error { fail :entry(index + 1, error) }
     if entry is :brought_forward(earlier, ..) {
-      counted = counted.joined(earlier.references) catch repeat {
+      references = references.joined(earlier.references) catch repeat {
         fail :entry(index + 1, :repeated_reference(repeat.reference))
       }
     }
@@ -113,39 +144,7 @@ pub fn Invoice.check(self) -> Report fails InvoiceError {
     running_totals.push(entry.as_written(running_totals[index]))
   }
 
-  if @entries.last() is not some(:total(..)) { fail :no_final_total }
-  findings = @findings(changes, running_totals, step)
-  proof @effects_add_up(findings, 0)
-  prove every index in 0..count {
-    (findings[index].judgment is :right | :rounded) == @is_fair(index)
-  } by {
-    @judging_fairly(index, findings[index])
-  }
-
-  prove every index in 0..count {
-    if @is_fair(index) { not @entries[index].is_miscopied() }
-  } by {
-    @entries[index].copying_faithfully()
-  }
-
-  prove every index in 0..count {
-    if @is_fair(index) {
-      not @entries[index].takes_off_more_than(@running_total(index))
-    }
-  } by {
-    @entries[index].discounting_exactly(@running_total(index), @ladder)
-  }
-
-  prove every index in 0..count { findings[index].parts_add_up() } by {
-    @splitting_an_effect(index, findings[index])
-  }
-
-  Report {
-    findings,
-    written_balance: @ladder.balance(Ratio.whole(running_totals[@entries.size])),
-    true_balance: @ladder.balance(true_balance),
-    references: counted,
-  }
+  Tally { changes, running_totals, true_balance, references }
 }
 
 // Returns the step as a count of the smallest unit.

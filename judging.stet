@@ -9,19 +9,13 @@
 part of mixedunits
 
 // It works from the bottom up, since a slip's effect depends on the discounts below it.
-fn Invoice.findings(
-  self,
-  changes: [Change],
-  running_totals: [Integer],
-  step: Nat,
-) -> List<Finding> {
-  require changes.size == @entries.size, running_totals.size == @entries.size + 1
-  proved require @fits_up_to(@entries.size), step.value() == @step_value(), @step_fits()
-  proved require every at, change in changes { change.is_that_of(@entries[at], @ladder) }
-  proved require every at, total in running_totals { total.value() == @running_total(at) }
+fn Invoice.findings(self, tally: Tally, step: Nat) -> List<Finding> {
+  proved require tally.is_that_of(self, @entries.size)
+  proved require @fits_up_to(@entries.size), step.value() == @step_value()
 
   claim result.size == @entries.size and every at, finding in result { @has_finding(at, finding) }
 
+  Tally { changes, running_totals, .. } = tally
   var findings = List<Finding>(), share_left = Ratio.whole(Integer.from_int(1))
   for index, change in reverse changes {
     invariant findings.size == @entries.size - index and share_left.value() == @share_left(index)

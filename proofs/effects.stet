@@ -1,5 +1,40 @@
-// Shows that the findings' effects add up, and that only a fair invoice passes.
+// Shows what follows once each entry has the right finding: that the effects add up, as do a
+// miscopy's two parts, and that only a fair invoice passes. A fair one has no miscopy, and no
+// discount of more than the running total.
 part of mixedunits
+
+// Gathers the lemmas below, for `Invoice.check`.
+proof fn Invoice.making_a_sound_report(self, findings: [Finding]) {
+  spec count = @entries.size
+
+  require @fits_up_to(count), findings.size == count
+  require every at, finding in findings { @has_finding(at, finding) }
+
+  claim sum_of_effects(findings) == @gap(count) by { @effects_add_up(findings, 0) }
+  claim every index in 0..count { findings[index].parts_add_up() } by {
+    @splitting_an_effect(index, findings[index])
+  }
+
+  claim every index in 0..count {
+    (findings[index].judgment is :right | :rounded) == @is_fair(index)
+  } by {
+    @judging_fairly(index, findings[index])
+  }
+
+  claim every index in 0..count {
+    if @is_fair(index) { not @entries[index].is_miscopied() }
+  } by {
+    @entries[index].copying_faithfully()
+  }
+
+  claim every index in 0..count {
+    if @is_fair(index) {
+      not @entries[index].takes_off_more_than(@running_total(index))
+    }
+  } by {
+    @entries[index].discounting_exactly(@running_total(index), @ladder)
+  }
+}
 
 // How far the clerk is from the truth, after the first `count` entries.
 spec fn Invoice.gap(self, count: Int) -> Rational {

@@ -13,6 +13,19 @@ spec fn Change.is_that_of(self, entry: Entry, money: Ladder) -> Bool {
   }
 }
 
+// Whether it's what the invoice's first `count` entries give.
+spec fn Tally.is_that_of(self, invoice: Invoice, count: Int) -> Bool {
+  0 <= count <= invoice.entries.size
+    and @changes.size == count
+    and @running_totals.size == count + 1
+    and @true_balance.value() == invoice.true_balance(count)
+    and (every at, change in @changes { change.is_that_of(invoice.entries[at], invoice.ladder) })
+    and (every at, total in @running_totals { total.value() == invoice.running_total(at) })
+    and every reference: Text {
+      invoice.times_counted(reference, count) == Int(@references.has(reference))
+    }
+}
+
 spec fn Change.after(self, balance: Rational) -> Rational {
   match self {
     :add(price) => balance.plus(price.value())

@@ -20,7 +20,7 @@ pub fn Amount.add(edit self, other: Amount) fails Refusal {
     identical(@ladder, old @ladder) and @value() == (old self).value() + other.value()
   }
 
-  @ladder.check_same(other.ladder)
+  @ladder.check_amount(other)
   proof {
     @ladder.allows_high(@low, @high)
     @ladder.low_and_high(@low, @high)
@@ -121,7 +121,7 @@ pub fn Amount.compare(self, other: Amount) -> Int fails Refusal {
     result == if @value() < other.value() { -1 } else if @value() > other.value() { 1 } else { 0 }
   }
 
-  @ladder.check_same(other.ladder)
+  @ladder.check_amount(other)
 
   proof {
     count = max(@words().size, other.words().size)

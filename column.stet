@@ -48,7 +48,7 @@ pub fn Column.push(edit self, amount: Amount) fails Refusal {
   claim if succeeds { @row_value((old self).size()) == amount.value() }
   claim every row in 0..(old self).size() { @row_value(row) == (old self).row_value(row) }
 
-  @ladder.check_same(amount.ladder)
+  @ladder.check_amount(amount)
   proof {
     @ladder.allows_high(amount.low, amount.high)
     @ladder.low_and_high(amount.low, amount.high)

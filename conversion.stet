@@ -52,11 +52,9 @@ pub fn Conversion.convert(self, amount: Amount) -> Valuation fails Refusal {
     )
   }
 
-  if amount.ladder.is_same_as(@backward.quantity_ladder) { return @backward.price(amount) }
-  @forward.price(amount) catch refusal {
-    if @shared_name(amount.ladder) is some(name) { fail :different_ladders(name, name) }
-    fail refusal
-  }
+  found = @rate_from(amount.ladder) catch mismatch { fail mismatch.refusal() }
+  rate = found else fail :different_ladders(@forward.quantity_ladder.name(), amount.ladder.name())
+  rate.price_matching(amount)
 }
 
 // Returns the sum of two amounts on the conversion's two ladders, one on each. The sum is on this
@@ -71,28 +69,43 @@ pub fn Amount.plus_converted(self, other: Amount, conversion: Conversion) -> Val
     result.comes_to(@value() * theirs + other.value() * ours, theirs)
   }
 
-  conversion.check_joins(@ladder, other.ladder)
-  Valuation { amount, remainder } = conversion.convert(other)
+  rate = conversion.rate_into(@ladder, other.ladder) catch mismatch { fail mismatch.refusal() }
+  Valuation { amount, remainder } = rate.price_matching(other)
   Valuation { amount: @plus(amount), remainder }
 }
 
-// A refusal names whichever of the two is out of place, and the ladder that should be there.
-fn Conversion.check_joins(self, a: Ladder, b: Ladder) fails Refusal {
-  claim succeeds == @joins(a, b)
+// Returns the rate that converts amounts on this ladder, or none if it's neither side. Every use of
+// a conversion chooses its direction here. A ladder that only has the name of a side is refused for
+// that, since by the names alone it seems to fit.
+fn Conversion.rate_from(self, ladder: Ladder) -> read Rate? fails Mismatch {
+  from self
 
-  is_backward = a.is_same_as(@backward.quantity_ladder) or b.is_same_as(@backward.price_ladder)
-  rate = if is_backward { @backward } else { @forward }
-  if a.is_same_as(rate.quantity_ladder) and b.is_same_as(rate.price_ladder) { return }
+  (one, other) = (@forward.quantity_ladder, @backward.quantity_ladder)
+  if ladder.is_same_as(one) { return @forward }
+  if ladder.is_same_as(other) { return @backward }
+  if ladder.name() == one.name() or ladder.name() == other.name() {
+    fail shared_name(ladder.name())
+  }
 
-  if (@shared_name(a) else @shared_name(b)) is some(name) { fail :different_ladders(name, name) }
-  rate.quantity_ladder.check_same(a)
-  rate.price_ladder.check_same(b)
+  none
 }
 
-// Returns the ladder's name if it's neither side of the conversion, but has the name of one. A
-// refusal says that first, since by the names alone the ladder seems to fit.
-fn Conversion.shared_name(self, ladder: Ladder) -> Text? {
-  (one, other) = (@forward.quantity_ladder, @forward.price_ladder)
-  if ladder.is_same_as(one) or ladder.is_same_as(other) { return none }
-  if ladder.name() == one.name() or ladder.name() == other.name() { ladder.name() } else { none }
+// Returns the rate from `source` to `target`, which have to be the conversion's two ladders. A
+// refusal names whichever of them is out of place, and the ladder that should be there.
+fn Conversion.rate_into(self, target: Ladder, source: Ladder) -> read Rate fails Mismatch {
+  from self
+  claim succeeds == @joins(target, source)
+  claim if succeeds {
+    result.is_between(source, target)
+      and result.price_value() == @declared_on(target)
+      and result.per_value() == @declared_on(source)
+  }
+
+  (back, onward) = (@rate_from(target), @rate_from(source))
+  if back is some(rate) { rate.price_ladder.check_same(source) }
+
+  // If neither is a side, it's `target` that's refused.
+  rate = onward else @backward
+  rate.price_ladder.check_same(target)
+  rate
 }

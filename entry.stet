@@ -39,7 +39,7 @@ pub type EntryError =
 EntryError is Shown {
   fn text(self) -> Text {
     match self {
-      :different_ladders(expected, given) => "{Refusal.different_ladders(expected, given)}"
+      :different_ladders(expected, given) => "{Mismatch { expected, given }}"
       :wrong_conversion(priced_in, invoiced_in) => "the conversion doesn't join the price's ladder, {priced_in}, to the invoice's, {invoiced_in}"
       :needless_conversion =>
         "there's a conversion, but the price is already on the invoice's ladder"
@@ -58,25 +58,25 @@ pub fn Entry.written(self) -> read Amount {
 }
 
 // Returns what the entry should do to a balance on this ladder.
-fn Entry.change(self, money: Ladder) -> Change fails EntryError {
+fn Entry.change(self, money: Ladder) -> Change fails EntryError | Mismatch {
   claim succeeds == @fits(money)
   claim if succeeds { result.is_that_of(self, money) }
   claim never fails :repeated_reference(_)
 
-  money.check_fits(@written().ladder)
+  money.check_same(@written().ladder)
   match self {
     :charge(line) => :add(line.price(money))
     :credit(line) => :add(line.price(money).negated())
     :discount(rate, _) => {
-      money.check_fits(rate.price_ladder)
-      money.check_fits(rate.quantity_ladder)
+      money.check_same(rate.price_ladder)
+      money.check_same(rate.quantity_ladder)
       left = rate.denominator.checked_sub(rate.numerator) else fail :discount_over_whole
       proof rate.what_it_leaves()
       :scale(Ratio(left, rate.denominator))
     }
     :total(..) => :keep
     :brought_forward(earlier, ..) => {
-      money.check_fits(earlier.true_balance.amount.ladder)
+      money.check_same(earlier.true_balance.amount.ladder)
       :add(earlier.true_balance.to_ratio())
     }
   }
@@ -111,7 +111,7 @@ fn Entry.as_written(self, running: Integer) -> Integer {
 }
 
 // Returns the exact price, in the smallest unit of the invoice's ladder.
-fn Line.price(self, money: Ladder) -> Ratio fails EntryError {
+fn Line.price(self, money: Ladder) -> Ratio fails EntryError | Mismatch {
   claim succeeds == @fits(money)
   claim if succeeds { result.value() == @exact_price(money) }
 
@@ -122,34 +122,24 @@ fn Line.price(self, money: Ladder) -> Ratio fails EntryError {
       @converted(each.to_ratio().times(Ratio.whole(Integer.from_int(count))), each.ladder, money)
     }
     :quantity(quantity, rate) => {
-      rate.quantity_ladder.check_fits(quantity.ladder)
+      rate.quantity_ladder.check_same(quantity.ladder)
       @converted(quantity.to_ratio().times(rate.to_ratio()), rate.price_ladder, money)
     }
   }
 }
 
-fn Line.converted(self, price: Ratio, priced_in: Ladder, money: Ladder) -> Ratio fails EntryError {
+fn Line.converted(self, price: Ratio, priced_in: Ladder, money: Ladder) -> Ratio
+    fails EntryError | Mismatch {
   conversion = @conversion else {
-    money.check_fits(priced_in)
+    money.check_same(priced_in)
     return price
   }
 
   // Ignoring it could pass a price in pounds Scots that was entered as sterling.
   if priced_in.is_same_as(money) { fail :needless_conversion }
-  conversion.check_joins(priced_in, money) catch _ {
-    shared = conversion.shared_name(priced_in) else conversion.shared_name(money)
-    if shared is some(name) { fail :different_ladders(name, name) }
-    fail :wrong_conversion(priced_in.name(), money.name())
-  }
-
-  is_forward = priced_in.is_same_as(conversion.forward.quantity_ladder)
-  price.times(
-    if is_forward { conversion.forward.to_ratio() } else { conversion.backward.to_ratio() }
-  )
-}
-
-fn Ladder.check_fits(self, other: Ladder) fails EntryError {
-  if not @is_same_as(other) { fail :different_ladders(@name(), other.name()) }
+  (onward, back) = (conversion.rate_from(priced_in), conversion.rate_from(money))
+  if onward is some(rate) and back is not none { return price.times(rate.to_ratio()) }
+  fail :wrong_conversion(priced_in.name(), money.name())
 }
 
 fn Amount.to_ratio(self) -> Ratio { Ratio.whole(@to_smallest().to_integer()) }

@@ -25,8 +25,7 @@ InvoiceError is Shown {
   fn text(self) -> Text {
     match self {
       :zero_step => "the rounding step can't be zero"
-      :step_ladder(expected, given) =>
-        "the rounding step: {Refusal.different_ladders(expected, given)}"
+      :step_ladder(expected, given) => "the rounding step: {Mismatch { expected, given }}"
       :entry(number, error) => "entry {number}: {error}"
       :no_final_total => "an invoice has to end in a total"
     }
@@ -131,7 +130,13 @@ fn Invoice.tally(self) -> Tally fails InvoiceError {
     invariant @fits_up_to(index)
     invariant Tally { changes, running_totals, true_balance, references }.is_that_of(self, index)
 
-    change = entry.change(@ladder) catch error { fail :entry(index + 1, error) }
+    change = entry.change(@ladder) catch error {
+      match error {
+        Mismatch { expected, given } => fail :entry(index + 1, :different_ladders(expected, given))
+        EntryError(reason) => fail :entry(index + 1, reason)
+      }
+    }
+
     if entry is :brought_forward(earlier, ..) {
       references = references.joined(earlier.references) catch repeat {
         fail :entry(index + 1, :repeated_reference(repeat.reference))
@@ -153,7 +158,10 @@ fn Invoice.rounding_step(self) -> Nat fails InvoiceError {
   claim if succeeds { result.value() == @step_value() }
 
   step = @step else return Nat.from_u64(1)
-  if not @ladder.is_same_as(step.ladder) { fail :step_ladder(@ladder.name(), step.ladder.name()) }
+  @ladder.check_same(step.ladder) catch Mismatch { expected, given } {
+    fail :step_ladder(expected, given)
+  }
+
   if step.is_zero() { fail :zero_step }
   step.to_smallest()
 }

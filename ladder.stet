@@ -112,9 +112,32 @@ pub fn Ladder.is_same_as(self, other: Ladder) -> Bool {
   @definition.identity == other.definition.identity
 }
 
-// Every call that combines amounts starts here.
-fn Ladder.check_same(self, other: Ladder) fails Refusal {
-  if not @is_same_as(other) { fail :different_ladders(@name(), other.name()) }
+// A ladder that's out of place, and one that would do there, by their names. Refusal, EntryError
+// and InvoiceError each have a case for it.
+data Mismatch { expected: Text, given: Text }
+
+// Returns the mismatch of two ladders that are different, but are both called this.
+fn shared_name(name: Str) -> Mismatch { Mismatch { expected: name, given: name } }
+
+Mismatch is Shown {
+  fn text(self) -> Text {
+    if @expected == @given {
+      return "two ladders called {@given} have different symbols or bases"
+    }
+
+    "an amount in {@given} is on another ladder than {@expected}"
+  }
+}
+
+fn Mismatch.refusal(take self) -> Refusal { :different_ladders(@expected, @given) }
+
+fn Ladder.check_same(self, given: Ladder) fails Mismatch {
+  if not @is_same_as(given) { fail Mismatch { expected: @name(), given: given.name() } }
+}
+
+// Refuses an amount on another ladder, for the calls that fail with a Refusal.
+fn Ladder.check_amount(self, amount: Amount) fails Refusal {
+  @check_same(amount.ladder) catch mismatch { fail mismatch.refusal() }
 }
 
 // Returns the masks for one of an amount's words.

@@ -41,10 +41,7 @@ Refusal is Shown {
       :place_out_of_range(symbol, value) => "{value} is out of range in the place for {symbol}"
       :unknown_symbol(symbol) => "the ladder has no unit {symbol}"
       :negative => "an amount can't be less than nothing"
-      :different_ladders(expected, given) if expected == given =>
-        "two ladders called {given} have different symbols or bases"
-      :different_ladders(expected, given) =>
-        "an amount in {given} is on another ladder than {expected}"
+      :different_ladders(expected, given) => "{Mismatch { expected, given }}"
       :zero_divisor => "can't divide by zero"
       :same_ladder => "a conversion has to be between two different ladders"
       :too_large_for_int => "the largest place doesn't fit in an Int"

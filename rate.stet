@@ -57,7 +57,16 @@ pub fn Rate.price(self, quantity: Amount) -> Valuation fails Refusal {
 
   claim never panics except ["deep recursion"]
 
-  @quantity_ladder.check_same(quantity.ladder)
+  @quantity_ladder.check_amount(quantity)
+  @price_matching(quantity)
+}
+
+// Like price, for a caller that has already compared the ladders.
+fn Rate.price_matching(self, quantity: Amount) -> Valuation {
+  proved require @quantity_ladder.is_same_as(quantity.ladder)
+  claim identical(result.amount.ladder, @price_ladder)
+  claim result.comes_to(quantity.value() * @price_value(), @per_value())
+
   if @price_short(quantity) is some(valuation) { return valuation }
 
   product = quantity.to_smallest().mul(@numerator)

@@ -61,7 +61,7 @@ pub fn Amount.divide_by_amount(self, divisor: Amount) -> Quotient fails Refusal 
 
   claim if succeeds { result.remainder.value() < divisor.value() }
 
-  @ladder.check_same(divisor.ladder)
+  @ladder.check_amount(divisor)
   division = @to_smallest().div_rem(divisor.to_smallest()) else fail :zero_divisor
   Quotient { times: division.quotient, remainder: @ladder.from_smallest(division.remainder) }
 }

@@ -141,16 +141,3 @@ fn Line.converted(self, price: Ratio, priced_in: Ladder, money: Ladder) -> Ratio
   if onward is some(rate) and back is not none { return price.times(rate.to_ratio()) }
   fail :wrong_conversion(priced_in.name(), money.name())
 }
-
-fn Amount.to_ratio(self) -> Ratio { Ratio.whole(@to_smallest().to_integer()) }
-
-// It isn't reduced, since a balance's terms grow with each discount in a long account.
-fn ExactFigure.to_ratio(self) -> Ratio {
-  claim result.value() == @value()
-
-  (above, below) = @remainder.long_terms()
-  size = Ratio.unreduced(@amount.to_smallest().mul(below).add(above), below)
-  if @direction is some(:in_favor) { size.negated() } else { size }
-}
-
-fn Rate.to_ratio(self) -> Ratio { Ratio(@numerator, @denominator) }

@@ -132,6 +132,7 @@ pub spec fn Invoice.true_balance(self, count: Int) -> Rational {
   entry.exactly_after(@true_balance(count - 1), @ladder)
 }
 
+// What an amount and its remainder are worth together.
 pub spec fn with_fraction(amount: Amount, remainder: Fraction) -> Rational {
   fraction(
     amount.value() * remainder.denominator() + remainder.numerator(),

@@ -8,8 +8,8 @@ pub module
 // No figure is too large: every index, shift and sum is proved to fit.
 must only panic explicitly
 
-part ladder, amount, smallest, adding, scaling, rate, conversion, column, working
-part entry, invoice, judging, report
+part ladder, amount, smallest, adding, scaling, fraction, rate, conversion, column, working
+part entry, invoice, judging, report, exact
 
 // These are only for the claims, and aren't built.
 part meaning, proofs/identity, proofs/words, proofs/reading, proofs/making, proofs/order

@@ -1,4 +1,5 @@
 // Exact fractions with a sign, in which an invoice is worked out. Callers never see one.
+// fraction.stet says how they differ from the other two kinds.
 
 import big { Integer, Nat }
 import ./rational { Rational, fraction }

@@ -1,4 +1,5 @@
 // Exact fractions for claims to use, and their laws. Nothing here is built.
+// fraction.stet says how they differ from the other two kinds.
 
 // It's always in lowest terms, so == compares what two of them are worth.
 pub spec type Rational { pub readonly above: Int, pub readonly below: Int }

@@ -52,51 +52,6 @@ pub type Effect = unchanged | raised(by: Valuation) | lowered(by: Valuation)
 // direction, and then not if it's zero, which is the same both ways.
 pub data ExactFigure { amount: Amount, remainder: Fraction, direction: Direction? }
 
-fn Ladder.effect(self, shift: Ratio) -> Effect {
-  claim result.shows(shift.value(), self)
-
-  proof rational.signing(shift.value())
-  if shift.is_zero() { return :unchanged }
-  by = @size_of(shift)
-  if shift.is_negative() { :lowered(by) } else { :raised(by) }
-}
-
-fn Ladder.balance(self, balance: Ratio) -> ExactFigure {
-  claim result.shows(balance.value(), self)
-
-  proof rational.signing(balance.value())
-  Valuation { amount, remainder } = @size_of(balance)
-  direction: Direction? = if balance.is_zero() {
-    none
-  } else if balance.is_negative() {
-    :in_favor
-  } else {
-    :owed
-  }
-
-  ExactFigure { amount, remainder, direction }
-}
-
-// A line's or a discount's figure has no direction.
-fn Ladder.unsigned_figure(self, number: Ratio) -> ExactFigure {
-  Valuation { amount, remainder } = @size_of(number)
-  ExactFigure { amount, remainder, direction: none }
-}
-
-// Returns this many of the smallest unit, without its sign.
-fn Ladder.size_of(self, number: Ratio) -> Valuation {
-  claim identical(result.amount.ladder, self)
-  claim with_fraction(result.amount, result.remainder) == number.value().size()
-
-  Ratio { numerator, denominator } = number
-  proof rational.reading_a_fraction(numerator.value(), denominator.value())
-  division = numerator.magnitude.div_rem(denominator) else panic("a denominator isn't zero")
-  Valuation {
-    amount: @from_smallest(division.quotient),
-    remainder: Fraction { terms: :long(division.remainder, denominator) },
-  }
-}
-
 // Prints a line for each entry that isn't right or that has an effect, then both balances and
 // whether the invoice passes.
 Report is Shown {
@@ -147,15 +102,15 @@ Effect is Shown {
   fn text(self) -> Text {
     match self {
       :unchanged => "left the balance unchanged"
-      :raised(by) => "raised the balance by {with_remainder(by.amount, by.remainder)}"
-      :lowered(by) => "lowered the balance by {with_remainder(by.amount, by.remainder)}"
+      :raised(by) => "raised the balance by {figure_text(by.amount, by.remainder)}"
+      :lowered(by) => "lowered the balance by {figure_text(by.amount, by.remainder)}"
     }
   }
 }
 
 ExactFigure is Shown {
   fn text(self) -> Text {
-    size = with_remainder(@amount, @remainder)
+    size = figure_text(@amount, @remainder)
     match @direction {
       none => size
       some(:owed) => "{size} owed"
@@ -165,7 +120,7 @@ ExactFigure is Shown {
 }
 
 // Prints as "£2 0s 4d", "£2 0s 4d and 1/2 of 1d" or "1/2 of 1d". A bare "1/2d" would read as 1s 2d.
-fn with_remainder(amount: Amount, remainder: Fraction) -> Text {
+fn figure_text(amount: Amount, remainder: Fraction) -> Text {
   if remainder.is_zero() { return "{amount}" }
   symbols = amount.ladder.symbols()
   part = "{remainder} of {with_symbol("1", symbols[symbols.size - 1])}"

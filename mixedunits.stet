@@ -2,6 +2,9 @@
 //
 // Define a Ladder of units, and make Amounts on it. An amount's places are packed into words, with
 // biases that make ordinary addition carry across all of them together (packing/word.stet).
+//
+// To check an old invoice, give its entries to an Invoice just as the clerk wrote them. Its Report
+// judges each entry, and says what the invoice truly comes to (invoice.stet).
 
 pub module
 

@@ -19,7 +19,8 @@ pub type Report {
   claim @written_balance.shows(@written_balance.value(), @true_balance.amount.ladder)
   claim @written_balance.value().below == 1
 
-// Whether no entry is wrong. The balances may still differ, by rounding.
+// Whether none of this invoice's own entries is wrong. The balances may still differ, by rounding,
+// or by an error in an earlier invoice whose balance was brought forward.
 pub fn Report.passes(self) -> Bool {
   @findings.all(finding => finding.judgment is :right | :rounded)
 }

@@ -83,7 +83,7 @@ proof fn adding_zeros(less: Amount, by: Amount, more: Amount, unit: Int) {
   claim (more.figure(unit) == less.figure(unit)) == (by.figure(unit) == 0)
   claim every smaller in unit + 1..=last { more.figure(smaller) == less.figure(smaller) }
 
-  if unit == last {} else {
+  if unit < last {
     adding_zeros(less, by, more, unit + 1)
     adding_in_a_place(less, by, more, unit + 1)
   }

@@ -27,11 +27,6 @@ proof fn Layout.figure_is_field(self, word: u64, index: Int) {
   claim @figure(word, index) == field(word, index * @masks.width, @masks.width)
 }
 
-pub proof fn Layout.figure_is_below_base(self, word: u64, index: Int) {
-  require @allows(word), 0 <= index < @bases.size
-  claim @figure(word, index) < @bases[index]
-}
-
 // Moves one place from the part of a number that's below some unit to the part that's above it.
 pub proof fn Layout.moving_a_place(self, word: u64, index: Int, higher: Int) {
   require 0 <= index < @bases.size
@@ -135,11 +130,6 @@ pub proof fn Layout.shifting_into_spare(self, limb: u64) {
   require @masks.used == u64.max_value()
   claim limb <<% @place_bits == (limb & @spare_limit()) <<% @place_bits by bits
   claim limb & @spare_limit() <= @spare_limit() by bits
-}
-
-pub proof fn Layout.capacity_is_above_one(self) {
-  require @is_padded() or @masks.used == u64.max_value()
-  claim @capacity() >= 2
 }
 
 proof fn splitting_off_a_field(word: u64, at: Int, width: Width) {

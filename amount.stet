@@ -121,8 +121,6 @@ pub fn Amount.smaller_places(self) -> List<Int> {
     for index in reverse 0..layout.bases.size {
       spec higher = @ladder.worth([@largest()] + places)
 
-      invariant places.size == @ladder.base_index(position, index) + 1
-      invariant @ladder.are_below_bases(places)
       invariant @ladder.joined(
         @words(),
         position,

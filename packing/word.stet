@@ -175,8 +175,10 @@ pub fn lay_out(bases: [Base]) -> List<Layout> {
   var layouts = List<Layout>(), start = 0, width = 1
   for index, base in bases {
     invariant 0 <= start <= index and is_started(layouts, bases, start)
-    invariant 1 <= width and width * (index - start) <= max_place_bits
     invariant every at in start..index { width_for(bases[at]) <= width }
+
+    // The places since `start` fit in one word, so they can be closed off at any time.
+    invariant 1 <= width and width * (index - start) <= max_place_bits
 
     width = max(width, width_for(base))
     if width * (index + 1 - start) > max_place_bits {
@@ -199,7 +201,6 @@ pub fn Layout.place(self, word: u64, index: Int) -> Int {
   require 0 <= index < @bases.size
   claim result == @figure(word, index)
 
-  proof @figure_is_field(word, index)
   Int((word >> (index * @masks.width)) & ((u64(1) << @masks.width) - 1))
 }
 
@@ -233,11 +234,7 @@ pub fn Layout.worth(self, word: u64) -> u64 {
     // This is why the count can't overflow.
     invariant count <= above(word, index * @masks.width)
 
-    proof {
-      @moving_a_place(word, index, count)
-      @worth_fits(word, index, count)
-    }
-
+    proof @worth_fits(word, index, count)
     count = count * u64(base) + u64(@place(word, index))
   }
 

@@ -69,10 +69,8 @@ proof fn Amount.carries_are_all_high(self, carries: Int) {
   claim @ladder.high_value(@high) == @value()
 
   @ladder.low_and_high(@low, @high)
-  @ladder.allows_high(@low, @high)
   layout.value_is_below_capacity(@low)
   @ladder.high_words_are_carries(@high, @high.size + 1)
-  @ladder.value_is_below([0] + @high, @high.size + 1)
 }
 
 proof fn Ladder.one_carry(self) {

@@ -59,7 +59,6 @@ proof fn Amount.units_are_counts(self, position: Int, index: Int) {
     layout = @ladder.layout_at(position)
     @units_are_counts(position, index - 1)
     @ladder.base_is(position, index - 1)
-    @ladder.allows_word(@words(), position)
     @dividing_out_a_place(@ladder.base_index(position, index - 1) + 1)
     index_splits(
       @units_from(position, index),

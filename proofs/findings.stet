@@ -18,10 +18,7 @@ proof fn Entry.slip_is(self, running: Int, money: Ladder) {
     bringing_forward(running, @written_value(), earlier.true_balance.value())
   }
 
-  if not @is_a_balance() {
-    prove exact.above >= 0
-    moving(running, @sign(running), @written_value(), exact)
-  }
+  if not @is_a_balance() { moving(running, @sign(running), @written_value(), exact) }
 }
 
 proof fn bringing_forward(running: Int, written: Int, balance: Rational) {
@@ -129,9 +126,7 @@ proof fn Amount.names_its_unit(self, unit: Int) {
 
   worth = @ladder.unit_worth(unit)
   @is_whole_in(unit)
-  division_is_unique(@value(), worth, @count_of(unit), 0)
   if unit > 0 {
-    @dividing_out_a_place(unit)
     scaling_keeps_order(@figure(unit), @ladder.definition.bases[unit - 1], worth)
   }
 }

@@ -43,10 +43,7 @@ proof fn Ladder.lowest_unit_is_weight(self, position: Int) {
   claim @lowest_unit(position) == @weight(position)
   claim @lowest_unit(position + 1) == @weight(position) * @layout_at(position).radix
 
-  if position > 0 {
-    @lowest_unit_is_weight(position - 1)
-    @layout_at(position - 1).value_from_parts(0)
-  }
+  if position > 0 { @lowest_unit_is_weight(position - 1) }
 }
 
 proof fn Ladder.making_a_place(self, places: [Int], unit: Int, position: Int, index: Int) {

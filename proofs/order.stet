@@ -49,7 +49,6 @@ pub proof fn Amount.equals_by_value(self, other: Amount) {
     count = max(@words().size, other.words().size)
     @ladder.value_is_below(@words(), count)
     @ladder.words_are_unique(@words(), other.words(), count)
-    prove word_in(@words(), 0) == word_in(other.words(), 0)
   }
 }
 

@@ -100,8 +100,4 @@ proof fn Amount.reading_a_place(self, places: [Int], position: Int, index: Int) 
       + layout.weight(index + 1) * @ladder.worth([@largest()] + places)
 
   @ladder.base_is(position, index)
-  @ladder.allows_word(@words(), position)
-  higher = @ladder.worth([@largest()] + places)
-  prove @ladder.worth([@largest()] + more)
-    == higher * layout.bases[index] + layout.figure(bits, index)
 }

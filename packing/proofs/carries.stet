@@ -129,7 +129,6 @@ proof fn Layout.binary_column(self, a: u64, b: u64, carry: u64, sum: u64, index:
   claim @figure(a, index) < 1 << @masks.width and @figure(sum, index) < 1 << @masks.width
 
   @figure_is_field(a, index)
-  @figure_is_field(sum, index)
   adding_a_field(a, b, carry, sum, index * @masks.width, @masks.width)
   marking_carries(a, b, carry, sum, index * @masks.width + @masks.width)
 }

@@ -25,7 +25,6 @@ proof fn Layout.places_are_in_order(self, x: u64, y: u64, count: Int) {
 
   if count > 0 {
     index = count - 1
-    @figure_is_field(x, index)
     comparing_a_field(x, y, index * @masks.width, @masks.width)
     @places_are_below_weight(x, index)
     if @figure(x, index) == @figure(y, index) { @places_are_in_order(x, y, index) }

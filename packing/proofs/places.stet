@@ -27,13 +27,6 @@ proof fn Layout.figure_is_field(self, word: u64, index: Int) {
   claim @figure(word, index) == field(word, index * @masks.width, @masks.width)
 }
 
-// Moves one place from the part of a number that's below some unit to the part that's above it.
-pub proof fn Layout.moving_a_place(self, word: u64, index: Int, higher: Int) {
-  require 0 <= index < @bases.size
-  claim @value_below(word, index + 1) + @weight(index + 1) * higher
-    == @value_below(word, index) + @weight(index) * (higher * @bases[index] + @figure(word, index))
-}
-
 proof fn Layout.same_figures(self, a: u64, b: u64, count: Int) {
   require 0 <= count, every index in 0..count { @figure(a, index) == @figure(b, index) }
   claim @value_below(a, count) == @value_below(b, count)
@@ -61,20 +54,12 @@ pub proof fn Layout.zero_is_worth_nothing(self) {
   prove every index in 0..@bases.size { @figure(0, index) == 0 }
 }
 
-proof fn clear_field(word: u64, from: Int, at: Int, width: Width) {
-  require 0 <= from <= at <= 63, word >> from == 0
-  claim word >> at == 0 and field(word, at, width) == 0 by bits
-}
-
 proof fn Layout.clear_places(self, word: u64, from: Int, count: Int) {
   require 0 <= from <= count <= @bases.size, @is_clear_from(word, from)
   claim @value_below(word, count) == @value_below(word, from) and @is_clear_from(word, count)
   claim every index in from..count { @figure(word, index) == 0 }
 
-  if from < count {
-    @clear_places(word, from, count - 1)
-    clear_field(word, (count - 1) * @masks.width, count * @masks.width, @masks.width)
-  }
+  if from < count { @clear_places(word, from, count - 1) }
 }
 
 // Fills in the place above the last one that's been set.
